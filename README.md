@@ -1,0 +1,3 @@
+# Types Worked Out Live
+
+A full-screen terminal program that steps through type inference for a tiny language.
