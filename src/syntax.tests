@@ -1,0 +1,48 @@
+// The text of each part that's made of other parts, in order.
+fn groups(source: Str) -> Text {
+  parse(source).parts
+    .filter(part => part.form is not :number | :truth | :text | :new_name | :use(_))
+    .map(part => part.span.text_in(source))
+    .join(" | ")
+}
+
+fn complaint(source: Str) -> Text {
+  _ = parse(source) catch mistake { return "{mistake.span.start}: {mistake.message}" }
+  panic("it has no mistake")
+}
+
+test groups {
+  "f x y"                      => "f x | f x y"
+  "f (g x)"                    => "(g x) | f (g x)"
+  "1 - 2 - 3 * f 4"            => "1 - 2 | f 4 | 3 * f 4 | 1 - 2 - 3 * f 4"
+  "1 :: 2 :: []"               => "[] | 2 :: [] | 1 :: 2 :: []"
+  "a || b && 1 < 2"            => "1 < 2 | b && 1 < 2 | a || b && 1 < 2"
+  "((1), [true, \"\"])"        => "[true, \"\"] | ((1), [true, \"\"])"
+  "fun x y -> x + y"           => "x + y | fun x y -> x + y"
+  "1 + if a then b else c + 2" => "c + 2 | if a then b else c + 2 | 1 + if a then b else c + 2"
+  "let rec f x = f x in f"     => "f x | let rec f x = f x in f"
+}
+
+test complaint {
+  " # nothing"  => "0: Expected a value, but the program ends."
+  "let x = 1\n" => "9: Expected `in`, but the program ends."
+  "let in"      => "4: Expected a name to define, but found `in`."
+  "fun -> 1"    => "4: Expected a parameter's name, but found `->`."
+  "if a else b" => "5: Expected `then`, but found `else`."
+  "(1, 2, 3)"   => "5: Expected `)`, but found `,`."
+  "[1, 2"       => "5: Expected `,` or `]`, but the program ends."
+  "[1,]"        => "3: Expected a value, but found `]`."
+  "1)"          => "1: Expected the end of the program, but found `)`."
+}
+
+const vocabulary = ["x", "1", "(", ")", "[", "]", ",", "+", "fun", "->", "let", "=", "in", "if"]
+
+test "any words are either read whole, or refused at one of them" (choices: List<u8>) {
+  source = choices.map(choice => vocabulary[choice % vocabulary.size]).join(" ")
+  program = parse(source) catch mistake {
+    expect mistake.span.end <= source.size
+    return
+  }
+
+  expect program.text_of(program.whole()) == source
+}
