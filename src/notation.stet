@@ -1,0 +1,62 @@
+// Writes types as students read them: Int, [?1], (Int, Bool) and (?1 -> ?2) -> Text.
+import ./types { Kind, TypeId, Types }
+
+// A type's text can be exponentially longer than its graph, and no line could show it all. So once
+// this many bytes are written, what's left of it is written as "…".
+const readable_size = 200
+
+// What's written before, between and after a shape's children.
+pub table punctuation(kind: Kind) -> (Str, Str, Str) {
+  :int      => ("Int", "", "")
+  :bool     => ("Bool", "", "")
+  :text     => ("Text", "", "")
+  :list     => ("[", "", "]")
+  :pair     => ("(", ", ", ")")
+  :function => ("", " -> ", "")
+}
+
+// Arrows group to the right, so a function needs parentheses only as another's parameter.
+pub fn needs_parentheses(inner: Kind, outer: Kind, index: Size) -> Bool {
+  inner == :function and outer == :function and index == 0
+}
+
+// Writes each solved unknown as its solution.
+pub fn solved(graph: Types, id: TypeId) -> Text { Writer { graph, shows_solutions: true }.text(id) }
+
+// Writes a type as it was built, with its unknowns still in it.
+pub fn as_built(graph: Types, id: TypeId) -> Text {
+  Writer { graph, shows_solutions: false }.text(id)
+}
+
+type Writer { graph: read Types, shows_solutions: Bool }
+
+fn Writer.text(self, id: TypeId) -> Text {
+  var out = ""
+  @write(edit out, id)
+  out
+}
+
+fn Writer.node(self, id: TypeId) -> read types.Node {
+  @graph.nodes[if @shows_solutions { @graph.resolve(id) } else { id }]
+}
+
+fn Writer.write(self, edit out: Text, id: TypeId) {
+  if out.size >= readable_size { return out.add("…") }
+  node = @node(id)
+  match node.head {
+    :unknown(number) => out.add("?{number}")
+    :shape(kind) => {
+      (before, between, after) = punctuation(kind)
+      out.add(before)
+      for index, child in node.children {
+        if index > 0 { out.add(between) }
+        is_wrapped = @node(child).head is :shape(inner) and needs_parentheses(inner, kind, index)
+        if is_wrapped { out.add("(") }
+        @write(edit out, child)
+        if is_wrapped { out.add(")") }
+      }
+
+      out.add(after)
+    }
+  }
+}
