@@ -23,6 +23,10 @@ pub type Types {
   pub readonly unknown_count: Size = 0,
   heights: ProofOnly<Heights> = proof_only(Heights { of: [] }),
 }
+  claim every node in @nodes {
+    if node.head is :unknown(_) { node.children.size <= 1 }
+  }
+
   // Each node is higher than its children, which leaves no room for a cycle.
   claim @heights.of.size == @nodes.size
   claim every id in 0..@nodes.size { @heights.of[id] >= 0 }
@@ -38,6 +42,10 @@ pub spec fn Types.contains(self, outer: TypeId, inner: TypeId) -> Bool {
 
   outer < @nodes.size
     and (outer == inner or any child in @nodes[outer].children { @contains(child, inner) })
+}
+
+pub spec fn Types.contains_any(self, outer: TypeId, ids: Set<TypeId>) -> Bool {
+  any id in ids { @contains(outer, id) }
 }
 
 pub proof fn no_type_contains_itself(types: Types, id: TypeId) {
@@ -66,6 +74,8 @@ pub fn Types.add_shape(edit self, kind: Kind, take children: List<TypeId>) -> Ty
 
 fn Types.add(edit self, take node: Node) -> TypeId {
   proved require node.children.all(child => child < @nodes.size)
+  proved require node.head is :shape(_) or node.children.is_empty()
+  claim @nodes == old @nodes + [node] and result == old @nodes.size
 
   @heights = proof_only(Heights { of: @heights.of + [highest(@heights.of) + 1] })
   @nodes.push(node)
@@ -83,13 +93,14 @@ pub fn Types.resolve(self, id: TypeId) -> TypeId {
 pub fn Types.nodes_in(self, root: TypeId) -> Set<TypeId> {
   require root < @nodes.size
   claim every id: TypeId { result.has(id) == @contains(root, id) }
-  claim is_closed(@nodes, result)
+  claim is_closed(@nodes, result) and has_children_first(@nodes, result.keys())
 
   var found = Set<TypeId>(), route: List<TypeId> = [root]
   while route.last() is some(id) {
     invariant every each in route { each < @nodes.size and @contains(root, each) }
     invariant every each in found { @contains(root, each) }
     invariant is_closed(@nodes, found)
+    invariant has_children_first(@nodes, found.keys())
     invariant found.has(root) or route.size > 0 and route[0] == root
 
     if @nodes[id].children.first_where(child => not found.has(child)) is some(child) {
@@ -139,4 +150,83 @@ pub fn Types.solve(edit self, unknown: TypeId, solution: TypeId) -> Bool {
   )
   @nodes[unknown].children = [solution]
   true
+}
+
+// Copies a type, with a new unknown in place of each one in `general`. Whatever contains none of
+// those is shared with the original. Returns the copy of each node that has one.
+pub fn Types.fresh_copy(edit self, root: TypeId, general: Set<TypeId>) -> Map<TypeId, TypeId> {
+  require root < @nodes.size
+  claim (old @nodes).is_prefix_of(@nodes)
+
+  // Just the nodes that contain a general unknown are replaced, and by nodes that are new.
+  claim every id: TypeId {
+    result.has(id) == ((old self).contains(root, id) and (old self).contains_any(id, general))
+  }
+
+  claim every _, fresh in result { old @nodes.size <= fresh < @nodes.size }
+
+  // Each general unknown is replaced by one that's unsolved, and that replaces no other.
+  claim has_own_unknowns(@nodes, result, general)
+
+  // No general unknown is left anywhere in the copy.
+  claim every _, fresh in result {
+    every id in general {
+      if id < old @nodes.size { not @contains(fresh, id) }
+    }
+  }
+
+  spec before = self
+  order = @nodes_in(root).keys()
+  var copies = Map<TypeId, TypeId>()
+  for at, id in order {
+    invariant before.nodes.is_prefix_of(@nodes)
+    invariant every each: TypeId {
+      copies.has(each) == (order[..at].has(each) and before.contains_any(each, general))
+    }
+
+    invariant every _, fresh in copies { before.nodes.size <= fresh < @nodes.size }
+    invariant has_own_unknowns(@nodes, copies, general)
+    invariant avoids(before, @nodes, general)
+
+    prove before.contains(root, id)
+    proof inner_is_no_higher(before, root, id)
+    proof contains_any_by_children(before, id, general)
+    node = copy @nodes[id]
+    prove node == before.nodes[id]
+    prove every child in node.children { copies.has(child) == before.contains_any(child, general) }
+    if general.has(id) {
+      copies[id] = @add_unknown()
+    } else if node.children.any(child => copies.has(child)) {
+      children = node.children.map(child => copies.get(child) else child)
+      prove every child in children {
+        child < @nodes.size
+          and (child >= before.nodes.size or not before.contains_any(child, general))
+      }
+
+      copies[id] = match node.head {
+        :shape(_) => @add(Node { head: node.head, children })
+        :unknown(_) => children[0]
+      }
+    }
+  }
+
+  prove every _, fresh in copies {
+    every id in general {
+      if id < before.nodes.size { not @contains(fresh, id) }
+    }
+  } by {
+    new_node_avoids(before, self, general, fresh, id)
+  }
+
+  copies
+}
+
+spec fn has_own_unknowns(nodes: [Node], copies: Map<TypeId, TypeId>, general: Set<TypeId>) -> Bool {
+  every id, fresh in copies {
+    if general.has(id) {
+      fresh < nodes.size and nodes[fresh].is_unsolved() and every other, its_copy in copies {
+        if general.has(other) and its_copy == fresh { other == id }
+      }
+    }
+  }
 }

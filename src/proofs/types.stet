@@ -54,3 +54,68 @@ proof fn closed_set_has_all(types: Types, ids: Set<TypeId>, outer: TypeId, inner
     closed_set_has_all(types, ids, child, inner)
   }
 }
+
+spec fn has_children_first(nodes: [Node], order: [TypeId]) -> Bool {
+  every at in 0..order.size {
+    order[at] < nodes.size and every child in nodes[order[at]].children { order[..at].has(child) }
+  }
+}
+
+proof fn contains_any_by_children(types: Types, id: TypeId, ids: Set<TypeId>) {
+  require id < types.nodes.size
+  claim types.contains_any(id, ids)
+    == (ids.has(id) or any child in types.nodes[id].children { types.contains_any(child, ids) })
+
+  prove types.contains(id, id)
+  prove every child in types.nodes[id].children {
+    every inner in ids {
+      if types.contains(child, inner) { types.contains(id, inner) }
+    }
+  }
+}
+
+// Whether the nodes that were added to `before` lead into it only where there's nothing general.
+spec fn avoids(before: Types, nodes: [Node], general: Set<TypeId>) -> Bool {
+  every id in before.nodes.size..nodes.size {
+    every child in nodes[id].children {
+      child >= before.nodes.size or not before.contains_any(child, general)
+    }
+  }
+}
+
+proof fn old_node_is_unchanged(before: Types, after: Types, outer: TypeId, inner: TypeId) {
+  require before.nodes.is_prefix_of(after.nodes), outer < before.nodes.size
+  require after.contains(outer, inner)
+  claim before.contains(outer, inner)
+  decreases before.heights.of[outer]
+
+  prove after.nodes[outer] == before.nodes[outer]
+  prove every child in before.nodes[outer].children {
+    if after.contains(child, inner) { before.contains(child, inner) }
+  } by {
+    old_node_is_unchanged(before, after, child, inner)
+  }
+}
+
+proof fn new_node_avoids(
+  before: Types,
+  after: Types,
+  general: Set<TypeId>,
+  outer: TypeId,
+  inner: TypeId,
+) {
+  require before.nodes.is_prefix_of(after.nodes), avoids(before, after.nodes, general)
+  require before.nodes.size <= outer < after.nodes.size,
+    general.has(inner),
+    inner < before.nodes.size
+  claim not after.contains(outer, inner)
+  decreases after.heights.of[outer]
+
+  prove every child in after.nodes[outer].children { not after.contains(child, inner) } by {
+    if child >= before.nodes.size {
+      new_node_avoids(before, after, general, child, inner)
+    } else if after.contains(child, inner) {
+      old_node_is_unchanged(before, after, child, inner)
+    }
+  }
+}
