@@ -1,0 +1,73 @@
+import ./notation
+import ./solving { solve_all }
+
+// The program's type with its unknowns lettered in order, or the kind of clash.
+fn verdict(source: Str) -> Text {
+  program = syntax.parse(source)
+  solver = solve_all(program)
+  if solver.clash() is some(clash) {
+    return if clash.outcome is :different_shapes { "clash" } else { "contains itself" }
+  }
+
+  var text = "", letters = Map<Text, Char>()
+  for index, piece in notation.solved(solver.graph, program.whole()).split('?').list() {
+    number = piece[..piece.skip(0, ascii_set("0123456789"))]
+    if index > 0 {
+      text.push_char(letters.get_or_insert(number, Char(u8('a' + letters.size))))
+    }
+
+    text.add(piece[number.size..])
+  }
+
+  text
+}
+
+test verdict {
+  "(1 < 2, \"a\" ++ \"b\")"       => "(Bool, Text)"
+  "fun f g x -> f (g x)"          => "(a -> b) -> (c -> a) -> c -> b"
+  "fun p -> (snd p, fst p)"       => "(a, b) -> (b, a)"
+  "fun x y -> x == y || not true" => "a -> a -> Bool"
+  "let rec map f xs = if empty xs then [] else f (head xs) :: map f (tail xs) in map" => "(a -> b) -> [a] -> [b]"
+  "[1, true]"                     => "clash"
+  "if 1 then 2 else 3"            => "clash"
+  "1 2"                           => "clash"
+}
+
+test "a type never contains itself" {
+  expect verdict(
+    each(
+      "fun x -> x x",
+      "fun x -> x :: x",
+      "fun x y -> (x == [y], y == (1, x))",
+      "let rec f x = f in f",
+    )
+  ) == "contains itself"
+}
+
+test "separate uses of a general definition don't interfere" {
+  expect verdict("let id x = x in (id 1, id true)") == "(Int, Bool)"
+  expect verdict("let id x = x in id id") == "a -> a"
+  expect verdict("let none = [] in (1 :: none, true :: none)") == "([Int], [Bool])"
+  expect verdict("let any = head [] in (any + 1, not any)") == "(Int, Bool)"
+  expect verdict("(head [1], head [true])") == "(Int, Bool)"
+}
+
+test "a type that's still being worked out isn't general" {
+  expect verdict(
+    each(
+      "fun id -> (id 1, id true)",
+      "fun f -> let g = f in (g 1, g true)",
+      "fun f -> let g x = f x in (g 1, g true)",
+      "let rec f x = (fst (f 1), fst (f true)) in f",
+      "let rec f x = let g = f in (fst (g 1), fst (g true)) in f",
+      "fun x -> let y = x in fun x -> let z = y in (z + 1, not z)",
+    )
+  ) == "clash"
+  expect verdict("fun y -> let f x = (x, y) in (f 1, f true)") == "a -> ((Int, a), (Bool, a))"
+}
+
+test "two types with 2^64 leaves are compared in a few hundred steps" {
+  source = "let f x = (x, x) in " + "let f x = f (f x) in ".repeat(6) + "f 1 == f 2"
+  solver = solve_all(syntax.parse(source))
+  expect solver.clash() is none and solver.worked.size < 300
+}
