@@ -21,14 +21,16 @@ pub fn needs_parentheses(inner: Kind, outer: Kind, index: Size) -> Bool {
 }
 
 // Writes each solved unknown as its solution.
-pub fn solved(graph: Types, id: TypeId) -> Text { Writer { graph, shows_solutions: true }.text(id) }
+pub fn solved(graph: Types, id: TypeId, cut_at: Size = readable_size) -> Text {
+  Writer { graph, shows_solutions: true, cut_at }.text(id)
+}
 
 // Writes a type as it was built, with its unknowns still in it.
 pub fn as_built(graph: Types, id: TypeId) -> Text {
   Writer { graph, shows_solutions: false }.text(id)
 }
 
-type Writer { graph: read Types, shows_solutions: Bool }
+type Writer { graph: read Types, shows_solutions: Bool, cut_at: Size = readable_size }
 
 fn Writer.text(self, id: TypeId) -> Text {
   var out = ""
@@ -41,7 +43,7 @@ fn Writer.node(self, id: TypeId) -> read types.Node {
 }
 
 fn Writer.write(self, edit out: Text, id: TypeId) {
-  if out.size >= readable_size { return out.add("…") }
+  if out.size >= @cut_at { return out.add("…") }
   node = @node(id)
   match node.head {
     :unknown(number) => out.add("?{number}")

@@ -1,5 +1,8 @@
+import random
 import ./notation
+import ./samples
 import ./solving { solve_all }
+import ./textbook
 
 // The program's type with its unknowns lettered in order, or the kind of clash.
 fn verdict(source: Str) -> Text {
@@ -10,7 +13,8 @@ fn verdict(source: Str) -> Text {
   }
 
   var text = "", letters = Map<Text, Char>()
-  for index, piece in notation.solved(solver.graph, program.whole()).split('?').list() {
+  whole = notation.solved(solver.graph, program.whole(), cut_at: Size.largest())
+  for index, piece in whole.split('?').list() {
     number = piece[..piece.skip(0, ascii_set("0123456789"))]
     if index > 0 {
       text.push_char(letters.get_or_insert(number, Char(u8('a' + letters.size))))
@@ -70,4 +74,24 @@ test "two types with 2^64 leaves are compared in a few hundred steps" {
   source = "let f x = (x, x) in " + "let f x = f (f x) in ".repeat(6) + "f 1 == f 2"
   solver = solve_all(syntax.parse(source))
   expect solver.clash() is none and solver.worked.size < 300
+}
+
+test "made-up programs get the textbook's answer" (seed: u64) {
+  var rng = random.new(seed)
+  for _ in 0..50 {
+    sample = samples.sample(edit rng)
+    answer = verdict(sample.source())
+    match textbook.principal_type(sample) {
+      some(expected) => expect (sample.source(), answer) == (sample.source(), expected)
+      none => expect answer is "clash" | "contains itself"
+    }
+  }
+}
+
+test "made-up programs often have a type, and often fail in each way" {
+  var rng = random.new(1)
+  answers = List.filled_by(1000, _ => verdict(samples.sample(edit rng).source()))
+  expect answers.count(answer => answer == "clash") > 100
+  expect answers.count(answer => answer == "contains itself") > 100
+  expect answers.count(answer => answer.contains("->")) > 200
 }

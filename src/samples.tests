@@ -1,0 +1,90 @@
+// Makes up programs for the tests of several modules. It shares nothing with the real code.
+import random
+
+pub type Sample =
+  | literal(Text)
+  | name(Text)
+  | function(List<Text>, Sample)
+  | call(Sample, Sample)
+  | pair(Sample, Sample)
+  | list(List<Sample>)
+  | operation(Text, Sample, Sample)
+  | choice(Sample, Sample, Sample)
+  | local(is_recursive: Bool, name: Text, parameters: List<Text>, value: Sample, body: Sample)
+
+// With so few names, one often hides another.
+const names: List<Text> = ["a", "b", "c", "d", "e", "f"]
+const built_ins: List<Text> = ["fst", "snd", "head", "tail", "empty", "not"]
+const literals: List<Text> = ["1", "true", "\"s\""]
+
+const operators: List<Text> = [
+  "==", "==", "==", "::", "::", "+", "-", "*", "<", ">", "++", "&&", "||",
+]
+
+// Most leaves are names, since programs full of literals clash at once and for shallow reasons.
+pub fn sample(edit rng: random.Rng) -> Sample {
+  depth = rng.between(1, 4)
+  if rng.chance(0.5) { local(edit rng, depth, []) } else { function(edit rng, depth, []) }
+}
+
+fn expression(edit rng: random.Rng, depth: Int, scope: [Text]) -> Sample {
+  if depth == 0 { return leaf(edit rng, scope) }
+  below = depth - 1
+  match rng.below(16) {
+    0..=2 => leaf(edit rng, scope)
+    3..=4 => function(edit rng, below, scope)
+    5..=7 => :call(leaf(edit rng, scope), expression(edit rng, below, scope))
+    8 => :call(expression(edit rng, below, scope), expression(edit rng, below, scope))
+    9..=10 => :pair(expression(edit rng, below, scope), expression(edit rng, below, scope))
+    11 => :list(List.filled_by(rng.below(4), _ => expression(edit rng, below, scope)))
+    12 => :operation(
+      pick(edit rng, operators),
+      expression(edit rng, below, scope),
+      expression(edit rng, below, scope),
+    )
+    13 => :choice(
+      leaf(edit rng, scope),
+      expression(edit rng, below, scope),
+      expression(edit rng, below, scope),
+    )
+    else => local(edit rng, below, scope)
+  }
+}
+
+fn leaf(edit rng: random.Rng, scope: [Text]) -> Sample {
+  if scope.is_empty() or rng.chance(0.12) { return :literal(pick(edit rng, literals)) }
+  :name(if rng.chance(0.1) { pick(edit rng, built_ins) } else { pick(edit rng, scope) })
+}
+
+fn function(edit rng: random.Rng, depth: Int, scope: [Text]) -> Sample {
+  parameters = List.filled_by(rng.between(1, 3), _ => pick(edit rng, names))
+  :function(parameters, expression(edit rng, depth, scope + parameters))
+}
+
+fn local(edit rng: random.Rng, depth: Int, scope: [Text]) -> Sample {
+  is_recursive = rng.chance(0.2)
+  name = pick(edit rng, names)
+  parameters = List.filled_by(rng.below(3), _ => pick(edit rng, names))
+  around = if is_recursive { scope + [name] } else { copy scope }
+  value = expression(edit rng, depth, around + parameters)
+  :local(is_recursive, name, parameters, value, expression(edit rng, depth, scope + [name]))
+}
+
+fn pick(edit rng: random.Rng, words: [Text]) -> Text { words[rng.below(words.size)] }
+
+pub fn Sample.source(self) -> Text {
+  match self {
+    :literal(word) | :name(word) => word
+    :function(parameters, body) => "(fun {parameters.join(" ")} -> {body.source()})"
+    :call(callee, argument) => "({callee.source()} {argument.source()})"
+    :pair(first, second) => "({first.source()}, {second.source()})"
+    :list(items) => "[{items.map(item => item.source()).join(", ")}]"
+    :operation(symbol, left, right) => "({left.source()} {symbol} {right.source()})"
+    :choice(condition, yes, no) =>
+      "(if {condition.source()} then {yes.source()} else {no.source()})"
+    :local(is_recursive, name, parameters, value, body) => {
+      keyword = if is_recursive { "let rec" } else { "let" }
+      "({keyword} {name} {parameters.join(" ")} = {value.source()} in\n{body.source()})"
+    }
+  }
+}
