@@ -1,12 +1,13 @@
 // Writes types as students read them: Int, [?1], (Int, Bool) and (?1 -> ?2) -> Text.
-import ./types { Kind, TypeId, Types }
+import ./chains { Descent }
+import ./types { Head, Kind, TypeId, Types }
 
 // A type's text can be exponentially longer than its graph, and no line could show it all. So once
 // this many bytes are written, what's left of it is written as "…".
 const readable_size = 200
 
 // What's written before, between and after a shape's children.
-pub table punctuation(kind: Kind) -> (Str, Str, Str) {
+table punctuation(kind: Kind) -> (Str, Str, Str) {
   :int      => ("Int", "", "")
   :bool     => ("Bool", "", "")
   :text     => ("Text", "", "")
@@ -16,7 +17,7 @@ pub table punctuation(kind: Kind) -> (Str, Str, Str) {
 }
 
 // Arrows group to the right, so a function needs parentheses only as another's parameter.
-pub fn needs_parentheses(inner: Kind, outer: Kind, index: Size) -> Bool {
+fn needs_parentheses(inner: Kind, outer: Kind, index: Size) -> Bool {
   inner == :function and outer == :function and index == 0
 }
 
@@ -28,6 +29,29 @@ pub fn solved(graph: Types, id: TypeId, cut_at: Size = readable_size) -> Text {
 // Writes a type as it was built, with its unknowns still in it.
 pub fn as_built(graph: Types, id: TypeId) -> Text {
   Writer { graph, shows_solutions: false }.text(id)
+}
+
+// Writes just what a chain says about a type, which is that it has `head` at `position`. All else
+// is left blank, as in `_ -> [Int]`.
+pub fn outline(position: [Descent], head: Head) -> Text {
+  var (text, kind) = match head {
+    :unknown(number) => ("?{number}", none)
+    :shape(kind) => (shape_text(kind, List.filled(kind.child_count, "_")), some(kind))
+  }
+
+  for descent in reverse position {
+    var children = List.filled(descent.kind.child_count, Text("_"))
+    is_wrapped = kind is some(inner) and needs_parentheses(inner, descent.kind, descent.index)
+    children[descent.index] = if is_wrapped { "({text})" } else { text }
+    (text, kind) = (shape_text(descent.kind, children), descent.kind)
+  }
+
+  text
+}
+
+fn shape_text(kind: Kind, children: [Text]) -> Text {
+  (before, between, after) = punctuation(kind)
+  "{before}{children.join(between)}{after}"
 }
 
 type Writer { graph: read Types, shows_solutions: Bool, cut_at: Size = readable_size }

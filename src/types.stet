@@ -5,7 +5,14 @@ part proofs/types
 // A position in `Types.nodes`.
 pub type TypeId = Size
 
-pub type Kind = int | bool | text | list | pair | function
+pub table Kind | child_count: Size {
+  int          | 0
+  bool         | 0
+  text         | 0
+  list         | 1
+  pair         | 2
+  function     | 2
+}
 
 // An unknown has the number that it's shown with.
 pub type Head = unknown(Size) | shape(Kind)
