@@ -61,7 +61,6 @@ pub type Solver {
   // The equations that the current demand still needs, with the next one last.
   pub readonly pending: List<Equation> = [],
   pub readonly demands_begun: Size = 0,
-  pub readonly last_step: Step? = none,
   // Shapes share their children, so without this the same two could be split exponentially often.
   split_pairs: Set<(TypeId, TypeId)> = Set(),
 }
@@ -103,10 +102,10 @@ pub fn Solver.is_finished(self) -> Bool {
   @clash() is not none or @pending.is_empty() and @demands_begun == @demands.size
 }
 
-pub fn Solver.step(edit self) {
+pub fn Solver.step(edit self) -> Step {
   require not @is_finished()
 
-  @last_step = if @pending.pop() is some(equation) { @work(equation) } else { @begin_demand() }
+  if @pending.pop() is some(equation) { @work(equation) } else { @begin_demand() }
 }
 
 fn Solver.begin_demand(edit self) -> Step {

@@ -1,0 +1,94 @@
+// One program's inference as a sequence of steps, which can be taken in either direction.
+import ./chains { Chain }
+import ./demands { DemandId }
+import ./solver { Solver, Step }
+import ./syntax { PartId, Program }
+
+pub table Stage | title: Str {
+  naming        | "Name the parts"
+  gathering     | "Gather equations"
+  solving       | "Solve them"
+}
+
+// What the latest step did.
+pub type Event = start | named(PartId) | gathered(DemandId) | solver_step(Step) | answer
+
+pub type Lesson {
+  pub readonly program: Program,
+  pub readonly solver: Solver,
+  pub readonly steps_taken: Size = 0,
+  pub readonly event: Event = :start,
+  // The left chain and the right one, if the latest step was a clash.
+  pub readonly chains: [Chain; 2]? = none,
+}
+
+// Fails with a Mistake if the program can't be read.
+pub fn Lesson.new(source: Str) -> Lesson {
+  program = syntax.parse(source)
+  solver = Solver.new(program.parts.size, demands.gather(program))
+  Lesson { program, solver }
+}
+
+pub fn Lesson.stage(self) -> Stage? {
+  match @event {
+    :start => none
+    :named(_) => :naming
+    :gathered(_) => :gathering
+    :solver_step(_) | :answer => :solving
+  }
+}
+
+pub fn Lesson.named_count(self) -> Size { min(@steps_taken, @program.parts.size) }
+
+pub fn Lesson.gathered_count(self) -> Size {
+  min(@steps_taken - @named_count(), @solver.demands.size)
+}
+
+// The demand that the latest step was about.
+pub fn Lesson.current_demand(self) -> DemandId? {
+  match @event {
+    :gathered(demand) => demand
+    :solver_step(_) => @solver.demands_begun - 1
+    :start | :named(_) | :answer => none
+  }
+}
+
+pub fn Lesson.is_over(self) -> Bool { @event is :answer or @chains is not none }
+
+// Does nothing after the last step.
+pub fn Lesson.forward(edit self) {
+  if @is_over() { return }
+  @event = if @named_count() < @program.parts.size {
+    :named(@named_count())
+  } else if @gathered_count() < @solver.demands.size {
+    :gathered(@gathered_count())
+  } else if @solver.is_finished() {
+    :answer
+  } else {
+    :solver_step(@solver.step())
+  }
+
+  @steps_taken += 1
+  @chains = chains.explain(@solver)
+}
+
+// Going back is done by starting again, so there's no second way to arrive at a step.
+pub fn Lesson.restart(edit self) {
+  self = Lesson { program: @program, solver: Solver.new(@program.parts.size, @solver.demands) }
+}
+
+// Does nothing before the first step.
+pub fn Lesson.back(edit self) {
+  goal = @steps_taken - 1
+  @restart()
+  while @steps_taken < goal { @forward() }
+}
+
+pub fn Lesson.go_to_stage(edit self, stage: Stage) {
+  @restart()
+  while @stage() != stage { @forward() }
+}
+
+pub fn Lesson.skip_to_end(edit self) {
+  while not @is_over() { @forward() }
+}
