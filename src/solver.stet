@@ -126,7 +126,8 @@ fn Solver.equation_of(self, demand: DemandId) -> Equation {
   Equation { demand, left: @demands[demand].subject, right: @right_sides[demand] }
 }
 
-fn Solver.unknowns_in(self, parts: [PartId]) -> Set<TypeId> {
+// The unsolved unknowns in the types of these parts.
+pub fn Solver.unknowns_in(self, parts: [PartId]) -> Set<TypeId> {
   var unknowns = Set<TypeId>()
   for part in parts {
     unknowns.add_all(@graph.nodes_in(part).filter(id => @graph.nodes[id].is_unsolved()))
