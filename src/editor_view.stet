@@ -2,12 +2,13 @@
 import extra/term_ui as ui
 import extra/tui
 import ./app { App }
+import ./panes
 
 pub fn show(edit app: App) {
   ui.panel("Program", height: :fill, padding: (1, 0), () => text_area(edit app.editor))
-  if ui.is_pressed(:char('z'), mods: :ctrl, help: "undo") { _ = app.editor.undo() }
-  if ui.is_pressed(:char('q'), mods: :ctrl, help: "quit") { ui.quit() }
-  ui.key_help()
+  if ui.is_pressed(:char('r'), mods: :ctrl) { app.start_lesson() }
+  if ui.is_pressed(:char('z'), mods: :ctrl) { _ = app.editor.undo() }
+  panes.key_help([("Ctrl-R", "work out the types"), ("Ctrl-Z", "undo"), ("Ctrl-Q", "quit")])
 }
 
 // This stands in for `ui.text_input`, which loses its cursor and its undo steps whenever another

@@ -1,7 +1,19 @@
 // The whole screen.
+import extra/term_ui as ui
 import ./app { App }
 import ./editor_view
+import ./lesson_view
 
 // This runs again after every key, so change the state only inside a handler, such as
 // `if ui.is_pressed(…)`.
-pub fn show(edit app: App) { editor_view.show(edit app) }
+pub fn show(edit app: App) {
+  if edit app.viewer is some(viewer) {
+    lesson_view.show(edit viewer)
+    if ui.is_pressed(:char('q')) { ui.quit() }
+    if ui.is_pressed(:char('e')) or ui.is_pressed(:escape) { app.viewer = none }
+  } else {
+    editor_view.show(edit app)
+  }
+
+  if ui.is_pressed(:char('q'), mods: :ctrl) { ui.quit() }
+}

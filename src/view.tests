@@ -1,8 +1,11 @@
 // These tests type into the whole view, with no terminal.
-import extra/term_ui as ui
 import extra/tui
 
 const up = "\x1b[A"
+const right = "\x1b[C"
+const left = "\x1b[D"
+const end = "\x1b[F"
+const run = "\x12"
 const undo = "\x1a"
 
 type Screen { app: App, session: ui.Session }
@@ -31,4 +34,47 @@ test "a paste keeps its lines, and can be undone" {
   expect screen.app.editor.text() == "1 +\n2"
   _ = screen.press(undo)
   expect screen.app.editor.text() == "1"
+}
+
+// The text in reverse video inside the program's panel, with a bar between pieces.
+fn lit_source(frame: tui.Frame) -> Text {
+  var pieces = List<Text>()
+  for row in frame.runs()[2..] {
+    if row.any(each => each.text.contains("╰")) { break }
+    lit = row.filter(each => each.style.reverse).map(each => each.text)
+    pieces.append(lit)
+  }
+
+  pieces.join("|")
+}
+
+test "a step lights its source, marks its equation and shows which types it changed" {
+  var screen = Screen.new("let id x = x in\n(id 1, id true)")
+  frame = screen.press("{run}3{right.repeat(8)}")
+  expect lit_source(frame) == "id| 1"
+  expect frame.text().contains("▶     └ ?12 = ?6") and frame.text().contains("So ?6 becomes Int")
+  expect frame.text().lines().filter(line => line.contains("»")).map(line => line.contains("id 1"))
+    == [true]
+  expect screen.press("{right}{left}").runs() == frame.runs()
+  expect screen.press(end).text().contains("The program's type is (Int, Bool)")
+}
+
+test "the parts can be browsed at any step" {
+  var screen = Screen.new("(1, [true])")
+  frame = screen.press("{run}{end}{up}")
+  expect lit_source(frame) == "[true]" and frame.text().contains("`[true]` : [Bool]")
+  expect lit_source(screen.press(up.repeat(9))) == "1"
+}
+
+test "a long program scrolls to the source that's lit" {
+  var screen = Screen.new("# é\n".repeat(40) + "[{"1, ".repeat(200)}\t2]")
+  expect lit_source(screen.press("{run}2{left}{left}")) == "2"
+}
+
+test "the editor is as it was left, after a lesson" {
+  var screen = Screen.new("1")
+  _ = screen.press("{left}2{run}{right}e3")
+  expect screen.app.editor.text() == "231"
+  _ = screen.press("{run}q")
+  expect screen.session.has_quit()
 }

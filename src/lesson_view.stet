@@ -1,0 +1,149 @@
+// The screen on which a lesson is stepped through.
+import extra/term_ui as ui
+import extra/tui { Run, Style }
+import ./app { Viewer }
+import ./lesson { Lesson, Stage }
+import ./narration
+import ./notation
+import ./panes { muted, strong }
+import ./solver { Equation }
+import ./syntax { PartId }
+
+pub fn show(edit viewer: Viewer) {
+  handle_keys(edit viewer)
+  caption = match viewer.focus {
+    :step => narration.of_step(viewer.lesson)
+    :part(part) => narration.of_part(viewer.lesson, part)
+  }
+
+  ui.with_size((columns, rows) => {
+    header(viewer.lesson)
+    panes.source(viewer.lesson.program.source, caption.lights, columns, max(1, rows / 4))
+    ui.row(height: :fill, () => {
+      equations(viewer.lesson)
+      parts(viewer)
+    })
+
+    panes.caption("Step {viewer.lesson.steps_taken}", caption, columns, rows / 3)
+    panes.key_help([
+      ("←→", "step"),
+      ("↑↓", "parts"),
+      ("1 2 3", "stage"),
+      ("Home", "start"),
+      ("End", "end"),
+      ("e", "edit"),
+      ("q", "quit"),
+    ])
+  })
+}
+
+fn handle_keys(edit viewer: Viewer) {
+  // A presenter's clicker sends Page Down and Page Up.
+  for key in [tui.Key.right, :char(' '), :page_down] {
+    if ui.is_pressed(key) { viewer.move(:forward) }
+  }
+
+  for key in [tui.Key.left, :backspace, :page_up] {
+    if ui.is_pressed(key) { viewer.move(:back) }
+  }
+
+  for index, key in ['1', '2', '3'] {
+    if ui.is_pressed(:char(key)) { viewer.move(:stage(Stage.all[index])) }
+  }
+
+  if ui.is_pressed(:home) { viewer.move(:restart) }
+  if ui.is_pressed(:end) { viewer.move(:end) }
+  if ui.is_pressed(:up) { viewer.browse(-1) }
+  if ui.is_pressed(:down) { viewer.browse(1) }
+}
+
+fn header(lesson: Lesson) {
+  var runs = List<Run>()
+  for index, stage in Stage.all {
+    if index > 0 { runs.push(Run { text: " › ", style: muted }) }
+    style = if lesson.stage() == stage { Style { bold: true, reverse: true } } else { muted }
+    runs.push(Run { text: " {index + 1} {stage.title} ", style })
+  }
+
+  ui.styled_text(runs, wraps: false)
+}
+
+table Status | mark: Str | color: tui.Color {
+  waiting    | " "       | :usual
+  current    | "▶"       | :yellow
+  done       | "✓"       | :green
+}
+
+// Lists the demands, with the smaller equations that the current one has been split into.
+fn equations(lesson: Lesson) {
+  current = lesson.current_demand()
+  pieces = pieces_of_current(lesson)
+  count = lesson.gathered_count()
+  last_before_pieces = current else max(0, count - 1)
+  current_row = last_before_pieces + pieces.count(((_, status)) => status != :waiting)
+  panes.rows("Equations", count + pieces.size, current_row, width: :percent(43), (row, _) => {
+    if pieces.get(row - last_before_pieces - 1) is some((equation, status)) {
+      return equation_row(
+        status,
+        "",
+        "{"  ".repeat(equation.depth - 1)}└ {narration.equation_text(lesson, equation)}",
+      )
+    }
+
+    id = if row > last_before_pieces { row - pieces.size } else { row }
+    status: Status = if id == current and row == current_row {
+      :current
+    } else if id < lesson.solver.demands_begun and id != current {
+      :done
+    } else {
+      :waiting
+    }
+
+    equation_row(status, "{id + 1}", narration.demand_text(lesson, id))
+  })
+}
+
+fn pieces_of_current(lesson: Lesson) -> List<(Equation, Status)> {
+  if lesson.event is not :solver_step(:worked(_)) { return [] }
+  var pieces = List<(Equation, Status)>()
+  for worked in reverse lesson.solver.worked {
+    if worked.equation.parent is none { break }
+    pieces.push((worked.equation, if pieces.is_empty() { :current } else { :done }))
+  }
+
+  pieces.reverse()
+  for equation in reverse lesson.solver.pending { pieces.push((equation, :waiting)) }
+  pieces
+}
+
+fn equation_row(status: Status, number: Str, text: Str) -> List<Run> {
+  mark = Run { text: status.mark, style: Style { color: status.color } }
+  style = Style { bold: status == :current, dim: status == :done }
+  [mark, Run { text: "{number.pad_start(3)}  ", style: muted }] + panes.with_unknowns(text, style)
+}
+
+// Lists each part that has been named, with what's known of its type.
+fn parts(viewer: Viewer) {
+  lesson = viewer.lesson
+  current = viewer.current_part()
+  name_columns = "?{lesson.program.parts.size} ".size
+  panes.rows("Parts and their types", lesson.named_count(), current else 0, (part, columns) => {
+    snippet = narration.snippet(lesson.program, lesson.program.parts[part].span)
+    is_changed = has_just_changed(lesson, part)
+    type_style = if is_changed { Style { color: :green, bold: true } } else { Style {} }
+    [
+      Run {
+        text: notation.as_built(lesson.solver.graph, part).pad_end(name_columns),
+        style: muted,
+      },
+      Run { text: panes.cell(snippet, columns / 3 - 2), style: Style { reverse: part == current } },
+      Run { text: if is_changed { " » " } else { " : " }, style: type_style },
+    ] + panes.with_unknowns(narration.part_type(lesson, part), type_style)
+  })
+}
+
+fn has_just_changed(lesson: Lesson, part: PartId) -> Bool {
+  lesson.event is :solver_step(:worked(id))
+    and lesson.solver.worked[id].outcome is :solved(_, unknown)
+    and lesson.solver.graph.nodes_in(part).has(unknown)
+}
