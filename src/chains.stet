@@ -21,7 +21,8 @@ pub data Place { part: PartId, position: List<Descent> = [] }
 pub data Link { place: Place, demand: DemandId? }
 
 // Why one side of the equation has a certain shape, or holds a certain unknown.
-pub data Chain { head: Head, links: List<Link> } where links.size > 0
+// `wrappers` are the demands whose shapes put that unknown inside this side.
+pub data Chain { head: Head, links: List<Link>, wrappers: List<DemandId> = [] } where links.size > 0
 
 pub fn Chain.origin(self) -> read Link { @links[@links.size - 1] }
 
@@ -99,13 +100,15 @@ fn Tracer.chain_to_unknown(edit self, equation: Equation, side: Side, unknown: T
 
   var trail = @trail_to_side(equation, side)
   var root = @follow_to_root(edit trail, equation.side(side))
+  var wrappers = List<DemandId>()
   while root != unknown {
+    wrappers.push_unique(@maker(root))
     index = graph.nodes[root].children.find_where(child => holders.has(child))
       else panic("both sides hold the unknown")
     root = @follow_to_root(edit trail, @descend(edit trail, root, index))
   }
 
-  Chain { head: graph.nodes[unknown].head, links: links_of(trail) }
+  Chain { head: graph.nodes[unknown].head, links: links_of(trail), wrappers }
 }
 
 // The trail from the subject of the equation's demand, through each split, to one of its sides.
@@ -163,7 +166,7 @@ fn Tracer.descend(edit self, edit trail: Trail, shape: TypeId, index: Size) -> T
   }
 
   child = @solver.graph.nodes[shape].children[index]
-  maker = @solver.makers[shape] else panic("every shape comes from a demand")
+  maker = @maker(shape)
   if @copied_name(shape) is some(name) and @solver.makers[child] != maker {
     // The copy shares this child with the definition, which is where its reasons are.
     trail.push(:by(maker))
@@ -187,6 +190,10 @@ fn Tracer.enter_definition(edit self, edit trail: Trail, name: PartId) -> TypeId
 fn Tracer.arrive(self, edit trail: Trail, demand: DemandId, node: TypeId) {
   trail.push(:by(demand))
   if @solver.makers[node] is none { trail.push(:at(Place { part: node })) }
+}
+
+fn Tracer.maker(self, shape: TypeId) -> DemandId {
+  @solver.makers[shape] else panic("every shape comes from a demand")
 }
 
 // If the node is part of a copy of a definition's type, returns the name that's defined.

@@ -18,7 +18,7 @@ pub fn show(edit viewer: Viewer) {
 
   ui.with_size((columns, rows) => {
     header(viewer.lesson)
-    panes.source(viewer.lesson.program.source, caption.lights, columns, max(1, rows / 4))
+    panes.source(viewer.lesson.program.source, caption, columns, max(1, rows / 4))
     ui.row(height: :fill, () => {
       equations(viewer.lesson)
       parts(viewer)

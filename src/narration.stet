@@ -3,16 +3,18 @@ import extra/tui
 import ./demands { DemandId, Rule }
 import ./lesson { Lesson }
 import ./notation
-import ./solver { Equation, Worked }
+import ./solver { Equation, Side, Worked }
 import ./source { Span }
 import ./syntax { Operator, PartId, Program }
 import ./types { TypeId }
 
-// `cause` is the source behind a step, and `subject` is the part whose type it's about.
-pub type Role = cause | subject
+// Lit source is the cause of a step, or is behind one side of a clash.
+pub type Role = cause | side(Side)
 
-pub data Light { span: Span, role: Role }
-pub data Caption { headline: Text, detail: Text, lights: List<Light> = [] }
+pub data Light { span: Span, role: Role = :cause }
+
+// `subject` is the part whose type the first light makes a demand of.
+pub data Caption { headline: Text, detail: Text, lights: List<Light> = [], subject: Span? = none }
 
 const max_quote_columns = 32
 
@@ -25,7 +27,7 @@ pub fn of_step(lesson: Lesson) -> Caption {
     :named(part) => Caption {
       headline: "{quote(lesson.program, part)} has some type. Call it {built(lesson, part)}.",
       detail: "Each part gets an unknown of its own, even if its type looks obvious.",
-      lights: [light(lesson.program, part, :cause)],
+      lights: [Light { span: lesson.program.parts[part].span }],
     }
     :gathered(id) => about(lesson, id, demand_text(lesson, id), reason(lesson, id))
     :solver_step(:worked(id)) => of_equation(lesson, lesson.solver.worked[id])
@@ -40,7 +42,7 @@ pub fn of_part(lesson: Lesson, part: PartId) -> Caption {
   Caption {
     headline: "{quote(lesson.program, part)} : {part_type(lesson, part)}",
     detail: "This is what's known of {built(lesson, part)} at this step.",
-    lights: [light(lesson.program, part, :cause)],
+    lights: [Light { span: lesson.program.parts[part].span }],
   }
 }
 
@@ -120,15 +122,8 @@ fn of_answer(lesson: Lesson) -> Caption {
 // A caption that lights the source behind a demand.
 fn about(lesson: Lesson, id: DemandId, headline: Str, detail: Str) -> Caption {
   demand = lesson.solver.demands[id]
-  lights: List<Light> = [
-    Light { span: demand.source, role: :cause },
-    light(lesson.program, demand.subject, :subject),
-  ]
-  Caption { headline, detail, lights }
-}
-
-pub fn light(program: Program, part: PartId, role: Role) -> Light {
-  Light { span: program.parts[part].span, role }
+  subject = lesson.program.parts[demand.subject].span
+  Caption { headline, detail, lights: [Light { span: demand.source }], subject }
 }
 
 // Why the language makes this demand.

@@ -1,10 +1,10 @@
-// Each step's caption, with the source that it lights as its cause.
+// Each step's caption, with the source that it lights.
 fn transcript(source: Str) -> List<Text> {
   var lesson = Lesson.new(source), lines = List<Text>()
   while not lesson.is_over() {
     lesson.forward()
     caption = of_step(lesson)
-    lit = caption.lights.filter(each => each.role == :cause).map(each => each.span.text_in(source))
+    lit = caption.lights.map(each => each.span.text_in(source))
     lines.push("<{lit.join("")}> {caption.headline} | {caption.detail.replace("\n", " | ")}")
   }
 

@@ -1,7 +1,7 @@
 // The boxes that a lesson is drawn in.
 import extra/term_ui as ui
 import extra/tui { Run, Style, StyledRange }
-import ./narration { Caption, Light, Role }
+import ./narration { Caption, Role }
 
 pub const muted = Style { dim: true }
 pub const strong = Style { bold: true }
@@ -12,7 +12,11 @@ const border = 2
 // The caption keeps this height when it needs less, so that the screen holds still between steps.
 const caption_rows = 4
 
-pub table color(role: Role) -> tui.Color { :cause or :subject => :yellow }
+pub table color(role: Role) -> tui.Color {
+  :cause        => :yellow
+  :side(:left)  => :cyan
+  :side(:right) => :magenta
+}
 
 // Draws as many of `count` rows as fit, with row `current` near the middle.
 pub fn rows(
@@ -54,16 +58,16 @@ fn clipped(runs: [Run], columns: Size) -> List<Run> {
 }
 
 // The program with its line numbers, scrolled to the first light.
-pub fn source(text: Str, lights: [Light], columns: Size, max_rows: Size) {
+pub fn source(text: Str, caption: Caption, columns: Size, max_rows: Size) {
   lines = text.trim_end().split('\n').list()
   gutter = "{lines.size}".size + 2
-  ranges = light_ranges(lights)
+  ranges = light_ranges(caption)
   var wrapped = List<List<Run>>(), offset = 0, lit_row = 0
   for index, line in lines {
     var label = "{index + 1}  ", row_start = offset
     pieces = tui.wrap(tui.styled_runs(line, ranges, offset), max(1, columns - 2 * border - gutter))
     for piece in if pieces.is_empty() { [List<Run>()] } else { pieces } {
-      if lights is [first, ..] and row_start <= first.span.start { lit_row = wrapped.size }
+      if caption.lights is [first, ..] and row_start <= first.span.start { lit_row = wrapped.size }
       wrapped.push([Run { text: label.pad_start(gutter), style: muted }] + piece)
       row_start += piece.sum(run => run.text.size)
       label = ""
@@ -79,19 +83,19 @@ pub fn source(text: Str, lights: [Light], columns: Size, max_rows: Size) {
 }
 
 // A light is drawn over any longer one. Reverse video and underlining still show with no colors.
-fn light_ranges(lights: [Light]) -> List<StyledRange> {
-  lights.sorted_by(light => light.span.start - light.span.end).filter_map(light => {
+fn light_ranges(caption: Caption) -> List<StyledRange> {
+  var ranges = caption.lights.sorted_by(light => light.span.start - light.span.end).map(light => {
     style = Style { color: color(light.role), reverse: true }
-    range = StyledRange { start: light.span.start, end: light.span.end, style }
-    if light.role != :subject { return range }
-
-    cause = try lights.first_where(other => other.role == :cause and other.span != light.span)
-    is_inside = cause.span.start <= light.span.start and light.span.end <= cause.span.end
-    StyledRange {
-      ..range,
-      style: Style { ..style, reverse: is_inside, underline: true, bold: true },
-    }
+    StyledRange { start: light.span.start, end: light.span.end, style }
   })
+
+  if caption.subject is some(subject) and caption.lights is [first, ..] and subject != first.span {
+    is_inside = first.span.start <= subject.start and subject.end <= first.span.end
+    style = Style { color: color(first.role), reverse: is_inside, underline: true, bold: true }
+    ranges.push(StyledRange { start: subject.start, end: subject.end, style })
+  }
+
+  ranges
 }
 
 pub fn caption(

@@ -1,0 +1,105 @@
+// Says in words why two types clash, as a whole and link by link.
+import ./chains { Chain, Link }
+import ./demands { Rule }
+import ./lesson { Lesson }
+import ./narration { Caption, Light, listed, quote }
+import ./notation
+import ./solver { Side }
+import ./source { Span }
+
+// Names and lights the source that demanded each type.
+pub fn of_clash(lesson: Lesson, both: [Chain; 2]) -> Caption {
+  [left, right] = both
+  subject = quote(lesson.program, left.links[0].place.part)
+  headline = "{subject} can't be both {finding(left, 0)} and {finding(right, 0)}"
+  if left.head is :shape(_) {
+    (one, other) = (source_of(lesson, left.origin()), source_of(lesson, right.origin()))
+    return Caption {
+      headline,
+      detail: "{conclusion(left)} is demanded by {cite(lesson, one)}.\n{conclusion(right)} is demanded by {cite(lesson, other)}.",
+      lights: [Light { span: one, role: :side(:left) }, Light { span: other, role: :side(:right) }],
+    }
+  }
+
+  (bare, wrapped) = if left.wrappers.is_empty() {
+    (Side.left, Side.right)
+  } else {
+    (Side.right, Side.left)
+  }
+
+  unknown = conclusion(left)
+  origin = source_of(lesson, both[Int(bare)].origin())
+  wrappers = both[Int(wrapped)].wrappers.map(id => lesson.solver.demands[id].source)
+  Caption {
+    headline,
+    detail: "{unknown} would have to contain itself, and no type can.\nIt comes from {cite(lesson, origin)}, and is put inside a larger type by {listed(wrappers.map(span => cite(lesson, span)))}.",
+    lights: wrappers.map(span => Light { span, role: :side(wrapped) })
+      + [Light { span: origin, role: :side(bare) }],
+  }
+}
+
+// Explains one link, and lights the source behind it.
+pub fn of_link(lesson: Lesson, side: Side, chain: Chain, index: Size) -> Caption {
+  link = chain.links[index]
+  headline = "Why is {quote(lesson.program, link.place.part)} : {finding(chain, index)}?"
+  because = match link.demand {
+    some(id) =>
+      "{narration.reason(lesson, id)} (Equation {id + 1}: {narration.demand_text(lesson, id)})"
+    none => "That's the unknown that it was given at the start."
+  }
+
+  next = match chain.links.get(index + 1) {
+    some(earlier) => "And {quote(lesson.program, earlier.place.part)} on line {lesson.program.parts[earlier.place.part].span.line_in(lesson.program.source)} is {finding(chain, index + 1)}."
+    none => "This is where {conclusion(chain)} comes from."
+  }
+
+  Caption {
+    headline,
+    detail: "{because}\n{next}",
+    lights: [Light { span: source_of(lesson, link), role: :side(side) }],
+    subject: lesson.program.parts[link.place.part].span,
+  }
+}
+
+// What a link says about its part's type.
+pub fn finding(chain: Chain, index: Size) -> Text {
+  notation.outline(chain.links[index].place.position, chain.head)
+}
+
+// The type that a chain is about.
+pub fn conclusion(chain: Chain) -> Text { notation.outline([], chain.head) }
+
+// A few words for a link's reason, to go beside it.
+pub fn label(lesson: Lesson, link: Link) -> Str {
+  id = link.demand else return "its own unknown"
+  rule_label(lesson.solver.demands[id].rule)
+}
+
+table rule_label(rule: Rule) -> Str {
+  :number                                 => "a number"
+  :truth                                  => "a truth value"
+  :text                                   => "a text"
+  :built_in                               => "built in"
+  :parameter_use                          => "same parameter"
+  :recursive_use                          => "same name"
+  :definition_use                         => "a use"
+  :function                               => "a function"
+  :call                                   => "a call"
+  :pair                                   => "a pair"
+  :empty_list or :first_item              => "a list"
+  :later_item                             => "same list"
+  :operand(operator) or :result(operator) => operator.symbol
+  :condition                              => "a condition"
+  :branch                                 => "a branch"
+  :definition or :generalization          => "the definition"
+  :local                                  => "a let"
+}
+
+fn source_of(lesson: Lesson, link: Link) -> Span {
+  id = link.demand else return lesson.program.parts[link.place.part].span
+  lesson.solver.demands[id].source
+}
+
+fn cite(lesson: Lesson, span: Span) -> Text {
+  "`{narration.snippet(lesson.program, span)}` on line {span.line_in(lesson.program.source)}"
+}
