@@ -1,6 +1,7 @@
 // The program's state, and what the user can do to it. This module knows nothing about the screen.
 import extra/tui
 import ./lesson { Lesson, Stage }
+import ./solver { Side }
 import ./syntax { PartId }
 
 // The editor is on the screen whenever there's no viewer.
@@ -15,7 +16,7 @@ pub fn App.start_lesson(edit self) {
 }
 
 // What the user is looking at, within one step.
-pub type Focus = step | part(PartId)
+pub type Focus = step | part(PartId) | link(Side, Size)
 
 pub type Move = forward | back | restart | stage(Stage) | end
 
@@ -39,8 +40,32 @@ pub fn Viewer.current_part(self) -> PartId? {
   Size.of(@lesson.named_count() - 1)
 }
 
-// Moves up or down the parts, and stops at either end.
+// Moves up or down the parts, or at a clash along a chain. Above a chain's first link is the clash
+// as a whole.
 pub fn Viewer.browse(edit self, rows: Int) {
-  part = @current_part() else return
-  @focus = :part((part + rows).clamp(0, @lesson.named_count() - 1))
+  if @lesson.chains is some(both) {
+    (side, index) = if @focus is :link(side, index) {
+      (side, index + rows)
+    } else {
+      (Side.left, rows - 1)
+    }
+
+    @focus = if index < 0 { :step } else { :link(side, min(index, both[Int(side)].links.size - 1)) }
+  } else if @current_part() is some(part) {
+    @focus = :part((part + rows).clamp(0, @lesson.named_count() - 1))
+  }
+}
+
+// Goes to the start of the other chain, or of the left one if neither has been picked.
+pub fn Viewer.switch_chain(edit self) {
+  if @lesson.chains is none { return }
+  @focus = :link(if @focus is :link(:left, _) { :right } else { :left }, 0)
+}
+
+// Goes back in time to when the picked link's equation was solved.
+pub fn Viewer.revisit_link(edit self) {
+  (:link(side, index), some(both)) = (@focus, @lesson.chains) else return
+  demand = both[Int(side)].links[index].demand else return
+  @focus = :step
+  @lesson.go_to_demand(demand)
 }

@@ -89,6 +89,14 @@ pub fn Lesson.go_to_stage(edit self, stage: Stage) {
   while @stage() != stage { @forward() }
 }
 
+// Goes to the step that began to solve a demand, which the lesson has already reached.
+pub fn Lesson.go_to_demand(edit self, demand: DemandId) {
+  require demand < @solver.demands_begun
+
+  @restart()
+  while @solver.demands_begun <= demand { @forward() }
+}
+
 pub fn Lesson.skip_to_end(edit self) {
   while not @is_over() { @forward() }
 }

@@ -2,39 +2,72 @@
 import extra/term_ui as ui
 import extra/tui { Run, Style }
 import ./app { Viewer }
+import ./chains { Chain }
+import ./clash_narration
 import ./lesson { Lesson, Stage }
-import ./narration
+import ./narration { Caption }
 import ./notation
 import ./panes { muted, strong }
-import ./solver { Equation }
+import ./solver { Equation, Side }
 import ./syntax { PartId }
+
+const step_keys = [
+  ("←→", "step"),
+  ("↑↓", "parts"),
+  ("1 2 3", "stage"),
+  ("Home", "start"),
+  ("End", "end"),
+  ("e", "edit"),
+  ("q", "quit"),
+]
+
+const clash_keys = [
+  ("↓↑", "ask why"),
+  ("Tab", "other chain"),
+  ("Enter", "see it solved"),
+  ("←", "back"),
+  ("e", "edit"),
+  ("q", "quit"),
+]
 
 pub fn show(edit viewer: Viewer) {
   handle_keys(edit viewer)
-  caption = match viewer.focus {
-    :step => narration.of_step(viewer.lesson)
-    :part(part) => narration.of_part(viewer.lesson, part)
+  ui.with_size((columns, rows) => {
+    lesson = viewer.lesson
+    caption = caption_of(viewer)
+    header(lesson)
+    panes.source(lesson.program.source, caption, columns, max(1, rows / 4))
+    if lesson.chains is some(both) {
+      ui.row(height: :fill, () => for side in Side.all { chain(viewer, side, both[Int(side)]) })
+      panes.caption("Step {lesson.steps_taken}: a clash", caption, columns, rows / 3, Style {
+        color: :red,
+      })
+
+      panes.key_help(clash_keys)
+    } else {
+      ui.row(height: :fill, () => {
+        equations(lesson)
+        parts(viewer)
+      })
+
+      panes.caption("Step {lesson.steps_taken}", caption, columns, rows / 3)
+      panes.key_help(step_keys)
+    }
+  })
+}
+
+fn caption_of(viewer: Viewer) -> Caption {
+  lesson = viewer.lesson
+  if lesson.chains is some(both) {
+    :link(side, index) = viewer.focus else return clash_narration.of_clash(lesson, both)
+    return clash_narration.of_link(lesson, side, both[Int(side)], index)
   }
 
-  ui.with_size((columns, rows) => {
-    header(viewer.lesson)
-    panes.source(viewer.lesson.program.source, caption, columns, max(1, rows / 4))
-    ui.row(height: :fill, () => {
-      equations(viewer.lesson)
-      parts(viewer)
-    })
-
-    panes.caption("Step {viewer.lesson.steps_taken}", caption, columns, rows / 3)
-    panes.key_help([
-      ("←→", "step"),
-      ("↑↓", "parts"),
-      ("1 2 3", "stage"),
-      ("Home", "start"),
-      ("End", "end"),
-      ("e", "edit"),
-      ("q", "quit"),
-    ])
-  })
+  if viewer.focus is :part(part) {
+    narration.of_part(lesson, part)
+  } else {
+    narration.of_step(lesson)
+  }
 }
 
 fn handle_keys(edit viewer: Viewer) {
@@ -55,6 +88,8 @@ fn handle_keys(edit viewer: Viewer) {
   if ui.is_pressed(:end) { viewer.move(:end) }
   if ui.is_pressed(:up) { viewer.browse(-1) }
   if ui.is_pressed(:down) { viewer.browse(1) }
+  if ui.is_pressed(:tab) { viewer.switch_chain() }
+  if ui.is_pressed(:enter) { viewer.revisit_link() }
 }
 
 fn header(lesson: Lesson) {
@@ -146,4 +181,39 @@ fn has_just_changed(lesson: Lesson, part: PartId) -> Bool {
   lesson.event is :solver_step(:worked(id))
     and lesson.solver.worked[id].outcome is :solved(_, unknown)
     and lesson.solver.graph.nodes_in(part).has(unknown)
+}
+
+// Lists a chain's links, from the clash back to the source that demanded its type.
+fn chain(viewer: Viewer, side: Side, chain: Chain) {
+  lesson = viewer.lesson
+  picked = if viewer.focus is :link(its_side, index) and its_side == side {
+    some(index)
+  } else {
+    none
+  }
+
+  colored = Style { color: panes.color(:side(side)) }
+  title = "Why {clash_narration.finding(chain, 0)}?"
+  panes.rows(title, chain.links.size, picked else 0, border_style: colored, (index, columns) => {
+    link = chain.links[index]
+    is_origin = index == chain.links.size - 1
+    snippet = narration.snippet(lesson.program, lesson.program.parts[link.place.part].span)
+    statement = "{tui.truncate(snippet, columns / 3)} : {clash_narration.finding(chain, index)}"
+    label = clash_narration.label(lesson, link)
+    [
+      Run { text: if is_origin { "● " } else { "↓ " }, style: colored },
+      Run {
+        text: statement,
+        style: if index == picked {
+          Style { ..colored, reverse: true }
+        } else {
+          Style { bold: is_origin }
+        },
+      },
+      Run {
+        text: " {label}".pad_start(max(0, columns - 2 - tui.display_width(statement))),
+        style: muted,
+      },
+    ]
+  })
 }

@@ -2,6 +2,7 @@
 import extra/tui
 
 const up = "\x1b[A"
+const down = "\x1b[B"
 const right = "\x1b[C"
 const left = "\x1b[D"
 const end = "\x1b[F"
@@ -77,4 +78,25 @@ test "the editor is as it was left, after a lesson" {
   expect screen.app.editor.text() == "231"
   _ = screen.press("{run}q")
   expect screen.session.has_quit()
+}
+
+const clashing = "let inc x = x + 1 in\ninc true"
+
+test "a clash lights both culprits, and each chain can be followed back to its own" {
+  var screen = Screen.new(clashing)
+  frame = screen.press("{run}{end}")
+  expect lit_source(frame) == "+|true"
+  expect frame.text().contains("Why Int -> _?") and frame.text().contains("Why Bool -> _?")
+  expect List.filled_by(5, _ => lit_source(screen.press(down)))
+    == ["inc", "inc| x = x + 1", "x", "+", "+"]
+  expect lit_source(screen.press("\t")) == "inc| true"
+  expect lit_source(screen.press(down)) == "true"
+  expect screen.press("{up}{up}").runs() == frame.runs()
+}
+
+test "Enter goes back to when a link's equation was solved" {
+  var screen = Screen.new(clashing)
+  frame = screen.press("{run}{end}{down.repeat(4)}\r")
+  expect lit_source(frame) == "+" and frame.text().contains("So ?2 becomes Int everywhere.")
+  expect lit_source(screen.press(end)) == "+|true"
 }
