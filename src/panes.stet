@@ -57,29 +57,58 @@ fn clipped(runs: [Run], columns: Size) -> List<Run> {
   kept
 }
 
-// The program with its line numbers, scrolled to the first light.
-pub fn source(text: Str, caption: Caption, columns: Size, max_rows: Size) {
-  lines = text.trim_end().split('\n').list()
-  gutter = "{lines.size}".size + 2
-  ranges = light_ranges(caption)
-  var wrapped = List<List<Run>>(), offset = 0, lit_row = 0
-  for index, line in lines {
-    var label = "{index + 1}  ", row_start = offset
-    pieces = tui.wrap(tui.styled_runs(line, ranges, offset), max(1, columns - 2 * border - gutter))
-    for piece in if pieces.is_empty() { [List<Run>()] } else { pieces } {
-      if caption.lights is [first, ..] and row_start <= first.span.start { lit_row = wrapped.size }
-      wrapped.push([Run { text: label.pad_start(gutter), style: muted }] + piece)
-      row_start += piece.sum(run => run.text.size)
-      label = ""
-    }
+// One row of the program on the screen. `start` is its offset in the source.
+type SourceRow { line_number: Int?, start: Size, runs: List<Run> }
 
-    offset += line.size + 1
+// The program with its line numbers. If it doesn't fit, just the rows nearest to what's lit are
+// shown, so that both sides of a clash are in view however far apart they are.
+pub fn source(text: Str, caption: Caption, columns: Size, max_rows: Size) {
+  digit_count = "{text.count("\n") + 1}".size
+  all = source_rows(text, light_ranges(caption), max(1, columns - 2 * border - digit_count - 2))
+  spans = if caption.subject is some(subject) {
+    [subject] + caption.lights.map(light => light.span)
+  } else {
+    caption.lights.map(light => light.span)
   }
 
-  for edit row in wrapped { tui.trim_row_end(edit row) }
-  ui.column(height: :fixed(min(wrapped.size, max_rows) + border), () => {
-    rows("Program", wrapped.size, lit_row, (index, _) => wrapped[index])
+  lit_rows = spans.map(span => all.partition_point(row => row.start <= span.start) - 1)
+  shown = nearest(all.size, lit_rows, max_rows)
+  ui.column(height: :fixed(shown.size + border), () => {
+    rows("Program", shown.size, 0, (index, _) => {
+      row = all[shown[index]]
+      number = if row.line_number is some(line) { "{line}" } else { "" }
+      is_after_gap = shown[index] > 0 and not shown.has(shown[index] - 1)
+      is_before_gap = shown[index] < all.size - 1 and not shown.has(shown[index] + 1)
+      gutter =
+        "{number.pad_start(digit_count)}{if is_after_gap or is_before_gap { "⋮" } else { " " }} "
+      [Run { text: gutter, style: muted }] + row.runs
+    })
   })
+}
+
+fn source_rows(text: Str, ranges: [StyledRange], columns: Size) -> List<SourceRow> {
+  var all = List<SourceRow>(), start = 0, line_number = 1, starts_line = true
+  for runs in tui.wrap(tui.styled_runs(text.trim_end(), ranges), columns) {
+    var row = SourceRow { line_number: if starts_line { line_number } else { none }, start, runs }
+    tui.trim_row_end(edit row.runs)
+    all.push(row)
+    start += runs.sum(run => run.text.size)
+    starts_line = text[..start].ends_with("\n")
+    if starts_line { line_number += 1 }
+  }
+
+  all
+}
+
+// Picks at most `limit` of the first `count` numbers, by how near they are to any of `targets`.
+fn nearest(count: Size, targets: [Int], limit: Size) -> List<Size> {
+  distance =
+    List.filled_by(count, index => targets.map(target => (index - target).abs()).min() else index)
+  List
+    .filled_by(count, index => Size(index))
+    .sorted_by(index => distance[index])
+    .first_items(limit)
+    .sorted()
 }
 
 // A light is drawn over any longer one. Reverse video and underlining still show with no colors.

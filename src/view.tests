@@ -100,3 +100,9 @@ test "Enter goes back to when a link's equation was solved" {
   expect lit_source(frame) == "+" and frame.text().contains("So ?2 becomes Int everywhere.")
   expect lit_source(screen.press(end)) == "+|true"
 }
+
+test "both culprits are in view, however far apart they are" {
+  var screen = Screen.new("let x = 1 in\n" + "# nothing\n".repeat(50) + "not x")
+  frame = screen.press("{run}{end}")
+  expect lit_source(frame) == "1|not" and frame.text().contains("52  not x")
+}
