@@ -1,13 +1,33 @@
 // The program's state, and what the user can do to it. This module knows nothing about the screen.
 import extra/tui
+import ./examples { Example }
 import ./lesson { Lesson, Stage }
 import ./solver { Side }
+import ./source { Mistake }
 import ./syntax { PartId }
 
 // The editor is on the screen whenever there's no viewer.
-pub data App { editor: tui.Editor, viewer: Viewer? = none }
+pub data App {
+  editor: tui.Editor,
+  viewer: Viewer? = none,
+  // The selected row of the menu of examples, while that's open.
+  chosen_example: Size? = none,
+}
 
 pub fn App.new(program: Str) -> App { App { editor: tui.Editor.with_text(program, []) } }
+
+pub fn App.mistake(self) -> Mistake? {
+  _ = Lesson.new(@editor.text()) catch mistake { return mistake }
+  none
+}
+
+// Replaces the program in one step, which can be undone.
+pub fn App.load(edit self, example: Example) {
+  @editor.end_undo_step()
+  _ = @editor.replace(0, @editor.text().size, example.program)
+  @editor.end_undo_step()
+  @chosen_example = none
+}
 
 // Stays in the editor if the program has a mistake.
 pub fn App.start_lesson(edit self) {

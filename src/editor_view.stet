@@ -2,22 +2,96 @@
 import extra/term_ui as ui
 import extra/tui
 import ./app { App }
+import ./examples { Example }
 import ./panes
+import ./source { Mistake }
+
+const keys = [
+  ("Ctrl-R", "work out the types"),
+  ("Ctrl-O", "examples"),
+  ("Ctrl-Z", "undo"),
+  ("Ctrl-Q", "quit"),
+]
+
+const language = [
+  "Values       1   true   \"text\"   (a, b)   [a, b, c]   fun x y -> x",
+  "Definitions  let f x = … in …   let rec f x = … in …",
+  "Using them   f a b   if … then … else …   # a comment",
+  "Operators    +  -  *  <  >  ==  &&  ||  ++ (texts)  :: (item and list)",
+  "Built in     fst  snd  head  tail  empty  not",
+]
+
+// On a screen with fewer rows than this, the summary of the language gives way to the program.
+const rows_for_language = 18
+
+const error_style = tui.Style { color: :red, bold: true }
 
 pub fn show(edit app: App) {
-  ui.panel("Program", height: :fill, padding: (1, 0), () => text_area(edit app.editor))
+  mistake = app.mistake()
+  ui.with_size((_, rows) => {
+    ui.label(" Types Worked Out Live", style: panes.strong)
+    ui.panel("Program", height: :fill, padding: (1, 0), () => text_area(edit app.editor, mistake))
+    status_line(app.editor.text(), mistake)
+    if rows >= rows_for_language {
+      ui.panel(
+        "The language",
+        padding: (1, 0),
+        border_style: panes.muted,
+        () => for line in language { ui.label(line) },
+      )
+    }
+
+    panes.key_help(keys)
+  })
+
   if ui.is_pressed(:char('r'), mods: :ctrl) { app.start_lesson() }
+  if ui.is_pressed(:char('o'), mods: :ctrl) { app.chosen_example = 0 }
   if ui.is_pressed(:char('z'), mods: :ctrl) { _ = app.editor.undo() }
-  panes.key_help([("Ctrl-R", "work out the types"), ("Ctrl-Z", "undo"), ("Ctrl-Q", "quit")])
+  if app.chosen_example is some(chosen) { example_menu(edit app, chosen) }
+}
+
+fn status_line(program: Str, mistake: Mistake?) {
+  match mistake {
+    some(Mistake { span, message }) =>
+      ui.label(" Line {span.line_in(program)}: {message}", style: error_style)
+    none => ui.label(" Ready.", style: tui.Style { color: :green })
+  }
+}
+
+fn example_menu(edit app: App, chosen: Size) {
+  ui.dialog("examples", "Examples", () => {
+    count = Example.all.size
+    selected = ui.list(
+      "list",
+      count,
+      chosen,
+      height: :fixed(count),
+      index => ui.label(Example.all[index].title),
+    )
+    app.chosen_example = selected
+    if ui.is_pressed(:enter) { app.load(Example.all[selected]) }
+    if ui.is_pressed(:escape) { app.chosen_example = none }
+    if ui.is_pressed(:char('q'), mods: :ctrl) { ui.quit() }
+    panes.key_help([("↑↓", "choose"), ("Enter", "load"), ("Esc", "cancel")])
+  })
 }
 
 // This stands in for `ui.text_input`, which loses its cursor and its undo steps whenever another
 // screen is shown.
-fn text_area(edit editor: tui.Editor) {
+fn text_area(edit editor: tui.Editor, mistake: Mistake?) {
+  var marks = List<tui.StyledRange>()
+  if mistake is some(Mistake { span, .. }) {
+    marks.push(tui.StyledRange {
+      start: span.start,
+      end: span.end,
+      style: tui.Style { ..error_style, underline: true },
+    })
+  }
+
   ui.with_size((columns, rows) => {
     ui.on_event(event => handle_event(edit editor, event, columns))
     ui.canvas((edit frame) => {
-      (lines, cursor) = editor.visible_rows(columns, rows)
+      (lines, cursor) = editor.visible_rows(columns, rows, marks)
       for row, line in lines { frame.put_row(0, row, line) }
       frame.cursor = cursor
     })
@@ -27,6 +101,7 @@ fn text_area(edit editor: tui.Editor) {
 fn handle_event(edit editor: tui.Editor, event: tui.Event, columns: Size) -> Bool {
   match event {
     :key(:enter, :plain) => editor.handle_event(:paste("\n"))
+    :key(:tab, :plain) => editor.handle_event(:paste("  "))
     :key(:up, :plain) => editor.move_by_row(false, columns)
     :key(:down, :plain) => editor.move_by_row(true, columns)
     else => editor.handle_event(event)

@@ -7,6 +7,7 @@ import screen_io { ScreenIo }
 import terminal
 import extra/term_ui as ui
 import ./app { App }
+import ./examples { Example }
 import ./view
 
 // Steps through type inference for a tiny language.
@@ -32,7 +33,7 @@ fn run_on_screen(edit app: App) -> ui.Ending {
 
 fn main() -> u8 {
   _ = cli.read<Options>("typelive") catch e { return cli.report(e) }
-  var app = App.new("")
+  var app = App.new(Example.separate_uses.program)
   ending = run_on_screen(edit app) catch e {
     return io.report(1, "typelive: can't use the terminal: {e}")
   }

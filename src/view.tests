@@ -7,6 +7,7 @@ const right = "\x1b[C"
 const left = "\x1b[D"
 const end = "\x1b[F"
 const run = "\x12"
+const open = "\x0f"
 const undo = "\x1a"
 
 type Screen { app: App, session: ui.Session }
@@ -105,4 +106,22 @@ test "both culprits are in view, however far apart they are" {
   var screen = Screen.new("let x = 1 in\n" + "# nothing\n".repeat(50) + "not x")
   frame = screen.press("{run}{end}")
   expect lit_source(frame) == "1|not" and frame.text().contains("52  not x")
+}
+
+test "a mistake is shown as it's typed, and keeps the lesson from starting" {
+  var screen = Screen.new("1 +\n")
+  frame = screen.press("oops{run}")
+  expect frame.text().contains("Line 2: `oops` isn't defined here.") and screen.app.viewer is none
+  expect frame.runs()[3].filter(each => each.style.underline).map(each => each.text) == ["oops"]
+  expect screen.press("{undo}2").text().contains("Ready.")
+}
+
+test "an example replaces the program, which undo brings back" {
+  var screen = Screen.new("")
+  _ = screen.press("mine{open}x\x1b")
+  expect screen.app.editor.text() == "mine" and screen.app.chosen_example is none
+  _ = screen.press("{open}{down}\r")
+  expect screen.app.editor.text() == "fun f g x -> f (g x)"
+  _ = screen.press(undo)
+  expect screen.app.editor.text() == "mine"
 }
