@@ -1,6 +1,5 @@
 // The program's state, and what the user can do to it. This module knows nothing about the screen.
 import extra/tui
-import ./examples { Example }
 import ./lesson { Lesson, Stage }
 import ./solver { Side }
 import ./source { Mistake }
@@ -22,9 +21,9 @@ pub fn App.mistake(self) -> Mistake? {
 }
 
 // Replaces the program in one step, which can be undone.
-pub fn App.load(edit self, example: Example) {
+pub fn App.load(edit self, program: Str) {
   @editor.end_undo_step()
-  _ = @editor.replace(0, @editor.text().size, example.program)
+  _ = @editor.replace(0, @editor.text().size, program)
   @editor.end_undo_step()
   @chosen_example = none
 }

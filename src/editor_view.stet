@@ -7,8 +7,9 @@ import ./panes
 import ./source { Mistake }
 
 const keys = [
-  ("Ctrl-R", "work out the types"),
+  ("Ctrl-R", "run"),
   ("Ctrl-O", "examples"),
+  ("Ctrl-N", "new"),
   ("Ctrl-Z", "undo"),
   ("Ctrl-Q", "quit"),
 ]
@@ -27,6 +28,12 @@ const rows_for_language = 18
 const error_style = tui.Style { color: :red, bold: true }
 
 pub fn show(edit app: App) {
+  // These come first, since the editor has uses of its own for some of them.
+  if ui.is_pressed(:char('r'), mods: :ctrl) { app.start_lesson() }
+  if ui.is_pressed(:char('o'), mods: :ctrl) { app.chosen_example = 0 }
+  if ui.is_pressed(:char('n'), mods: :ctrl) { app.load("") }
+  if ui.is_pressed(:char('z'), mods: :ctrl) { _ = app.editor.undo() }
+
   mistake = app.mistake()
   ui.with_size((_, rows) => {
     ui.label(" Types Worked Out Live", style: panes.strong)
@@ -44,17 +51,16 @@ pub fn show(edit app: App) {
     panes.key_help(keys)
   })
 
-  if ui.is_pressed(:char('r'), mods: :ctrl) { app.start_lesson() }
-  if ui.is_pressed(:char('o'), mods: :ctrl) { app.chosen_example = 0 }
-  if ui.is_pressed(:char('z'), mods: :ctrl) { _ = app.editor.undo() }
   if app.chosen_example is some(chosen) { example_menu(edit app, chosen) }
 }
 
 fn status_line(program: Str, mistake: Mistake?) {
   match mistake {
+    _ if program.is_blank() => ui.label(" Type a program, or press Ctrl-O for an example.")
     some(Mistake { span, message }) =>
       ui.label(" Line {span.line_in(program)}: {message}", style: error_style)
-    none => ui.label(" Ready.", style: tui.Style { color: :green })
+    none =>
+      ui.label(" Ready. Press Ctrl-R to work out its types.", style: tui.Style { color: :green })
   }
 }
 
@@ -69,7 +75,7 @@ fn example_menu(edit app: App, chosen: Size) {
       index => ui.label(Example.all[index].title),
     )
     app.chosen_example = selected
-    if ui.is_pressed(:enter) { app.load(Example.all[selected]) }
+    if ui.is_pressed(:enter) { app.load(Example.all[selected].program) }
     if ui.is_pressed(:escape) { app.chosen_example = none }
     if ui.is_pressed(:char('q'), mods: :ctrl) { ui.quit() }
     panes.key_help([("↑↓", "choose"), ("Enter", "load"), ("Esc", "cancel")])

@@ -7,7 +7,6 @@ import screen_io { ScreenIo }
 import terminal
 import extra/term_ui as ui
 import ./app { App }
-import ./examples { Example }
 import ./view
 
 // Steps through type inference for a tiny language.
@@ -33,7 +32,7 @@ fn run_on_screen(edit app: App) -> ui.Ending {
 
 fn main() -> u8 {
   _ = cli.read<Options>("typelive") catch e { return cli.report(e) }
-  var app = App.new(Example.separate_uses.program)
+  var app = App.new("")
   ending = run_on_screen(edit app) catch e {
     return io.report(1, "typelive: can't use the terminal: {e}")
   }

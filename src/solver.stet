@@ -87,9 +87,10 @@ fn build(edit graph: Types, pattern: Pattern, edit blanks: Map<Char, TypeId>) ->
   match pattern {
     :part(part) => part
     :blank(letter) => blanks.get_or_insert_by(letter, () => graph.add_unknown())
-    :shape(kind, children) =>
-      // allow(slow-guard): it checks at most two children.
-      graph.add_shape(kind, children.map(child => build(edit graph, child, edit blanks)))
+    :shape(kind, patterns) => {
+      children = patterns.map(child => build(edit graph, child, edit blanks))
+      graph.add_shape(kind, children)  // allow(slow-guard): it checks at most two children.
+    }
   }
 }
 

@@ -125,3 +125,10 @@ test "an example replaces the program, which undo brings back" {
   _ = screen.press(undo)
   expect screen.app.editor.text() == "mine"
 }
+
+test "Ctrl-N clears the program, which undo brings back" {
+  var screen = Screen.new("1 +\n2")
+  expect screen.press("\x0e").text().contains("Type a program") and screen.app.editor.text() == ""
+  _ = screen.press(undo)
+  expect screen.app.editor.text() == "1 +\n2"
+}
