@@ -39,7 +39,12 @@ pub type Focus = step | part(PartId) | link(Side, Size)
 
 pub type Move = forward | back | restart | stage(Stage) | end
 
-pub type Viewer { pub readonly lesson: Lesson, pub readonly focus: Focus = :step }
+pub type Viewer {
+  pub readonly lesson: Lesson,
+  pub readonly focus: Focus = :step,
+  // Whether the last move was to the end, but stopped short of it.
+  pub readonly is_paused: Bool = false,
+}
 
 pub fn Viewer.move(edit self, move: Move) {
   @focus = :step
@@ -50,6 +55,8 @@ pub fn Viewer.move(edit self, move: Move) {
     :stage(stage) => @lesson.go_to_stage(stage)
     :end => @lesson.skip_to_end()
   }
+
+  @is_paused = move == :end and not @lesson.is_over()
 }
 
 // The part to keep in view, if any has been named.

@@ -188,7 +188,7 @@ fn Tracer.enter_definition(edit self, edit trail: Trail, name: PartId) -> TypeId
 }
 
 fn Tracer.arrive(self, edit trail: Trail, demand: DemandId, node: TypeId) {
-  trail.push(:by(demand))
+  if trail.last() != :by(demand) { trail.push(:by(demand)) }
   if @solver.makers[node] is none { trail.push(:at(Place { part: node })) }
 }
 

@@ -97,6 +97,9 @@ pub fn Lesson.go_to_demand(edit self, demand: DemandId) {
   while @solver.demands_begun <= demand { @forward() }
 }
 
-pub fn Lesson.skip_to_end(edit self) {
-  while not @is_over() { @forward() }
+// Each definition can double the size of a type, so a short program can need more memory than there
+// is. This stops early once the types have grown by `pause_after` nodes, and can be called again.
+pub fn Lesson.skip_to_end(edit self, pause_after: Size = 100_000) {
+  start = @solver.graph.nodes.size
+  while not @is_over() and @solver.graph.nodes.size - start < pause_after { @forward() }
 }

@@ -65,3 +65,14 @@ test "going back finds each step as it was" (seed: u64) {
   lesson.back()
   expect lesson.is_same_as(earlier[0])
 }
+
+test "skipping to the end pauses while types keep doubling, and can go on" {
+  var lesson = Lesson.new("let a x = x in " + "let a = (a, a) in ".repeat(7) + "a"), pauses = 0
+  lesson.skip_to_end(pause_after: 100)
+  while not lesson.is_over() {
+    pauses += 1
+    lesson.skip_to_end(pause_after: 100)
+  }
+
+  expect pauses > 2 and lesson.event == :answer
+}

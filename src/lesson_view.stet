@@ -50,7 +50,8 @@ pub fn show(edit viewer: Viewer) {
         parts(viewer)
       })
 
-      panes.caption("Step {lesson.steps_taken}", caption, columns, rows / 3)
+      note = if viewer.is_paused { ": paused, as the types are huge. End goes on" } else { "" }
+      panes.caption("Step {lesson.steps_taken}{note}", caption, columns, rows / 3)
       panes.key_help(step_keys)
     }
   })
@@ -171,7 +172,10 @@ fn parts(viewer: Viewer) {
         text: notation.as_built(lesson.solver.graph, part).pad_end(name_columns),
         style: muted,
       },
-      Run { text: panes.cell(snippet, columns / 3 - 2), style: Style { reverse: part == current } },
+      Run {
+        text: panes.cell(snippet, max(1, columns / 3 - 2)),
+        style: Style { reverse: part == current },
+      },
       Run { text: if is_changed { " » " } else { " : " }, style: type_style },
     ] + panes.with_unknowns(narration.part_type(lesson, part), type_style)
   })

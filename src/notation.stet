@@ -6,6 +6,9 @@ import ./types { Head, Kind, TypeId, Types }
 // this many bytes are written, what's left of it is written as "…".
 const readable_size = 200
 
+// An outline has to share its line, so beyond this size it loses its outer levels.
+const outline_size = 80
+
 // What's written before, between and after a shape's children.
 table punctuation(kind: Kind) -> (Str, Str, Str) {
   :int      => ("Int", "", "")
@@ -40,6 +43,7 @@ pub fn outline(position: [Descent], head: Head) -> Text {
   }
 
   for descent in reverse position {
+    if text.size >= outline_size { return "…{text}…" }
     var children = List.filled(descent.kind.child_count, Text("_"))
     is_wrapped = kind is some(inner) and needs_parentheses(inner, descent.kind, descent.index)
     children[descent.index] = if is_wrapped { "({text})" } else { text }

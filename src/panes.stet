@@ -134,8 +134,10 @@ pub fn caption(
   max_rows: Size,
   border_style: Style = Style {},
 ) {
-  runs = with_unknowns(caption.headline, strong) + with_unknowns("\n{caption.detail}", Style {})
-  needed = tui.wrap(runs, max(1, columns - 2 * border)).size
+  width = max(1, columns - 2 * border)
+  runs = with_unknowns(wrap_at_spaces(caption.headline, width), strong)
+    + with_unknowns("\n{wrap_at_spaces(caption.detail, width)}", Style {})
+  needed = tui.wrap(runs, width).size
   height = min(max(needed, caption_rows), max_rows) + border
   ui.panel(
     title,
@@ -144,6 +146,27 @@ pub fn caption(
     border_style: border_style,
     () => ui.styled_text(runs),
   )
+}
+
+// The usual rules for prose would break a line in the middle of ?12 or ->.
+fn wrap_at_spaces(text: Str, columns: Size) -> Text {
+  var rows = List<Text>()
+  for line in text.lines() {
+    var row = ""
+    for index, word in line.split(' ').list() {
+      if index > 0 and tui.display_width("{row} {word}") > columns {
+        rows.push(replace(edit row, ""))
+      } else if index > 0 {
+        row.add(" ")
+      }
+
+      row.add(word)
+    }
+
+    rows.push(row)
+  }
+
+  rows.join("\n")
 }
 
 // Colors each unknown, so that students can watch them disappear.

@@ -1,5 +1,7 @@
 // These tests type into the whole view, with no terminal.
+import random
 import extra/tui
+import ./samples
 
 const up = "\x1b[A"
 const down = "\x1b[B"
@@ -131,4 +133,45 @@ test "Ctrl-N clears the program, which undo brings back" {
   expect screen.press("\x0e").text().contains("Type a program") and screen.app.editor.text() == ""
   _ = screen.press(undo)
   expect screen.app.editor.text() == "1 +\n2"
+}
+
+test "End pauses and says so, on a program whose type would fill all memory" {
+  var screen = Screen.new("let a x = x in " + "let a = (a, a) in ".repeat(60) + "a")
+  expect screen.press("{run}{end}").text().contains("paused, as the types are huge")
+}
+
+const lesson_keys = [right, right, left, up, down, down, end, "\x1b[H", "1", "2", "3", "\t", "\r"]
+
+type Extent = Int where 0 <= it <= 100
+
+test "no keys stop a lesson or change its program, on a screen of any size" (
+  seed: u64,
+  columns: Extent,
+  rows: Extent,
+) {
+  var rng = random.new(seed)
+  program = samples.sample(edit rng).source()
+  var screen = Screen.new(program, (columns, rows / 2))
+  _ = screen.press(run)
+  for _ in 0..20 { _ = screen.press(lesson_keys[rng.below(lesson_keys.size)]) }
+  expect screen.app.viewer is not none
+  _ = screen.press("e")
+  expect screen.app.viewer is none and screen.app.editor.text() == program
+}
+
+test "any characters can be in a program's texts and comments" (text: Text) {
+  inside = text.replace("\"", "").replace("\n", "")
+  var screen = Screen.new("# {inside}\r\n\"{inside}\" + 1 # {inside}", (30, 24))
+  expect screen.press("{run}{right}{end}{down}").text().contains("a clash")
+}
+
+test "any text can be typed into the editor" (text: Text) {
+  var screen = Screen.new(text)
+  expect screen.press("").text().contains("Ctrl-R run")
+}
+
+test "a lesson goes on in a very narrow window" {
+  var screen = Screen.new("1", (each(0..12), 24))
+  _ = screen.press("{run}{end}")
+  expect screen.app.viewer is some(viewer) and viewer.lesson.is_over()
 }
