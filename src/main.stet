@@ -3,6 +3,7 @@
 // Steps through type inference on the terminal, until the user quits.
 import cli
 import io
+import printf
 import screen_io { ScreenIo }
 import terminal
 import extra/term_ui as ui
@@ -30,11 +31,22 @@ fn run_on_screen(edit app: App) -> ui.Ending {
   ending
 }
 
+// Leaves the program in the terminal's scrollback, so that quitting by accident doesn't lose it.
+fn print_program(program: Str) {
+  if program.is_blank() { return }
+  lines = program.lines().map(line => printf.replace_control_chars(line.replace("\t", "  ")))
+  io.write_stdout("{lines.join("\n")}\n")
+}
+
 fn main() -> u8 {
   _ = cli.read<Options>("typelive") catch e { return cli.report(e) }
   var app = App.new("")
   ending = run_on_screen(edit app) catch e {
     return io.report(1, "typelive: can't use the terminal: {e}")
+  }
+
+  print_program(app.editor.text()) catch e {
+    return io.report(1, "typelive: can't print the program: {e}")
   }
 
   match ending {

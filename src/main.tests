@@ -36,3 +36,11 @@ test "it says so if there's no terminal" {
   Terminal.attached = false
   expect main() == 1 and Log.lines.any(line => line.contains("can't use the terminal"))
 }
+
+test "the program is printed after either way of quitting" {
+  run_as_written()
+  Stdin.after(1s, "1 +\r2\x12")
+  Stdin.after(2s, each("q", "\x03"))
+  _ = main()
+  expect Stdout.out.ends_with("1 +\n2\n")
+}
