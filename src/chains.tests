@@ -179,6 +179,8 @@ fn check_clash(source: Str) {
   if left.head is :shape(_) {
     expect right.head is :shape(_) and right.head != left.head and one == other
   } else {
+    expect left.wrappers.is_empty() == (one.position.size < other.position.size)
+    expect right.wrappers.is_empty() == (other.position.size < one.position.size)
     depth = min(one.position.size, other.position.size)
     expect right.head == left.head
       and one != other

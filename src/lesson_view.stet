@@ -39,9 +39,13 @@ pub fn show(edit viewer: Viewer) {
     panes.source(lesson.program.source, caption, columns, max(1, rows / 4))
     if lesson.chains is some(both) {
       ui.row(height: :fill, () => for side in Side.all { chain(viewer, side, both[Int(side)]) })
-      panes.caption("Step {lesson.steps_taken}: a clash", caption, columns, rows / 3, Style {
-        color: :red,
-      })
+      panes.caption(
+        "Step {lesson.steps_taken}: a clash in equation {lesson.solver.demands_begun}",
+        caption,
+        columns,
+        rows / 3,
+        Style { color: :red },
+      )
 
       panes.key_help(clash_keys)
     } else {

@@ -89,6 +89,7 @@ test "a clash lights both culprits, and each chain can be followed back to its o
   var screen = Screen.new(clashing)
   frame = screen.press("{run}{end}")
   expect lit_source(frame) == "+|true"
+  expect frame.text().contains("a clash in equation 10")
   expect frame.text().contains("Why Int -> _?") and frame.text().contains("Why Bool -> _?")
   expect List.filled_by(5, _ => lit_source(screen.press(down)))
     == ["inc", "inc| x = x + 1", "x", "+", "+"]

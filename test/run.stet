@@ -1,11 +1,14 @@
 // Types into the built program, PROGRAM, on a terminal of its own, and checks what it draws.
-//
-// Keep this to starting, a key or two and quitting. Test whole screens with a ui.Session.
 import exec
 import net
 import settings
 import tasks
 import extra/tui
+
+const run = "\x12"
+const clear = "\x0e"
+const down = "\x1b[B"
+const end = "\x1b[F"
 
 // Plays the program's output on `screen`, which is a terminal emulator, until that shows `text`.
 fn wait_for(terminal: net.Conn, edit screen: tui.Pane, text: Str) {
@@ -29,9 +32,17 @@ fn main() {
   terminal = Exec.stream(child, :input) else panic("it has no terminal")
   var screen = tui.Pane.new(80, 24, 0)
   wait_for(terminal, edit screen, "Program")
-  terminal.add("1 + 2".bytes)
-  wait_for(terminal, edit screen, "1 + 2")
-  terminal.add("\x11".bytes)
+  terminal.add("let id x = x in\r(id 1, id true){run}{end}".bytes)
+  wait_for(terminal, edit screen, "The program's type is (Int, Bool)")
+
+  // This is far longer than a lecture's program, and its chain passes through every line.
+  long = "let f x = x + 1 in\n" + "let f x = f x in\n".repeat(2000) + "f true"
+  terminal.add("e{clear}\x1b[200~{long}\x1b[201~{run}{end}".bytes)
+  wait_for(terminal, edit screen, "Int is demanded by `+` on line 1.")
+  wait_for(terminal, edit screen, "Bool is demanded by `true` on line 2002.")
+  terminal.add(down.bytes)
+  wait_for(terminal, edit screen, "Why is `f` : Int -> _?")
+  terminal.add("q".bytes)
 
   // Read to the end, since it can't end while the terminal's buffer is full.
   while tasks.limit_waits(10s, () => terminal.next()) is not none {}
