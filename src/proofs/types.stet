@@ -28,7 +28,6 @@ proof fn contains_children(types: Types, outer: TypeId, inner: TypeId, last: Typ
   claim types.contains(outer, last)
   decreases types.heights.of[outer]
 
-  prove types.contains(last, last)
   prove every child in types.nodes[outer].children {
     if types.contains(child, inner) { types.contains(child, last) }
   } by {
@@ -65,13 +64,6 @@ proof fn contains_any_by_children(types: Types, id: TypeId, ids: Set<TypeId>) {
   require id < types.nodes.size
   claim types.contains_any(id, ids)
     == (ids.has(id) or any child in types.nodes[id].children { types.contains_any(child, ids) })
-
-  prove types.contains(id, id)
-  prove every child in types.nodes[id].children {
-    every inner in ids {
-      if types.contains(child, inner) { types.contains(id, inner) }
-    }
-  }
 }
 
 // Whether the nodes that were added to `before` lead into it only where there's nothing general.
@@ -89,7 +81,6 @@ proof fn old_node_is_unchanged(before: Types, after: Types, outer: TypeId, inner
   claim before.contains(outer, inner)
   decreases before.heights.of[outer]
 
-  prove after.nodes[outer] == before.nodes[outer]
   prove every child in before.nodes[outer].children {
     if after.contains(child, inner) { before.contains(child, inner) }
   } by {
