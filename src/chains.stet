@@ -4,9 +4,8 @@
 // Each equation that solved an unknown joined its two sides, so the types that are known to be
 // equal form a tree, with one shape or one unsolved unknown at its root. A chain follows those
 // trees.
-import arrays
 import ./demands { DemandId }
-import ./solver { Equation, EquationId, Side, Solver }
+import ./solver { Equation, EquationId, Side, Solver, Worked }
 import ./syntax { PartId }
 import ./types { Head, Kind, TypeId }
 
@@ -28,19 +27,16 @@ pub fn Chain.origin(self) -> read Link { @links[@links.size - 1] }
 
 // Returns the chains for the left side and the right side, or none if there's been no clash.
 pub fn explain(solver: Solver) -> [Chain; 2]? {
-  clash = try solver.clash()
+  Worked { equation, outcome } = try solver.clash()
   var tracer = Tracer { solver, toward_root: joins_toward_roots(solver) }
-  arrays.map([Side.left, Side.right], side => {
-    if clash.outcome is :contains_itself(unknown_side) {
-      tracer.chain_to_unknown(
-        clash.equation,
-        side,
-        solver.graph.resolve(clash.equation.side(unknown_side)),
-      )
-    } else {
-      tracer.chain_to_shape(clash.equation, side)
-    }
-  })
+  :contains_itself(side) = outcome
+    else return [tracer.chain_to_shape(equation, :left), tracer.chain_to_shape(equation, :right)]
+
+  unknown = solver.graph.resolve(equation.side(side))
+  [
+    tracer.chain_to_unknown(equation, :left, unknown),
+    tracer.chain_to_unknown(equation, :right, unknown),
+  ]
 }
 
 // A trail leads to a node, and all of its places have that node's type.
