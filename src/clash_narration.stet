@@ -16,7 +16,8 @@ pub fn of_clash(lesson: Lesson, both: [Chain; 2]) -> Caption {
     (one, other) = (source_of(lesson, left.origin()), source_of(lesson, right.origin()))
     return Caption {
       headline,
-      detail: "{conclusion(left)} is demanded by {cite(lesson, one)}.\n{conclusion(right)} is demanded by {cite(lesson, other)}.",
+      detail: "{conclusion(left)} is demanded by {cite(lesson, one)}.\n"
+        + "{conclusion(right)} is demanded by {cite(lesson, other)}.",
       lights: [Light { span: one, role: :side(:left) }, Light { span: other, role: :side(:right) }],
     }
   }
@@ -30,9 +31,11 @@ pub fn of_clash(lesson: Lesson, both: [Chain; 2]) -> Caption {
   unknown = conclusion(left)
   origin = source_of(lesson, both[Int(bare)].origin())
   wrappers = both[Int(wrapped)].wrappers.map(id => lesson.solver.demands[id].source)
+  cited = listed(wrappers.map(span => cite(lesson, span)))
   Caption {
     headline,
-    detail: "{unknown} would have to contain itself, and no type can.\nIt comes from {cite(lesson, origin)}, and is put inside a larger type by {listed(wrappers.map(span => cite(lesson, span)))}.",
+    detail: "{unknown} would have to contain itself, and no type can.\n"
+      + "It comes from {cite(lesson, origin)}, and is put inside a larger type by {cited}.",
     lights: wrappers.map(span => Light { span, role: :side(wrapped) })
       + [Light { span: origin, role: :side(bare) }],
   }
@@ -49,7 +52,10 @@ pub fn of_link(lesson: Lesson, side: Side, chain: Chain, index: Size) -> Caption
   }
 
   next = match chain.links.get(index + 1) {
-    some(earlier) => "And {quote(lesson.program, earlier.place.part)} on line {lesson.program.parts[earlier.place.part].span.line_in(lesson.program.source)} is {finding(chain, index + 1)}."
+    some(earlier) => {
+      part = cite(lesson, lesson.program.parts[earlier.place.part].span)
+      "And {part} is {finding(chain, index + 1)}."
+    }
     none => "This is where {conclusion(chain)} comes from."
   }
 

@@ -79,9 +79,8 @@ pub fn source(text: Str, caption: Caption, columns: Size, max_rows: Size) {
       number = if row.line_number is some(line) { "{line}" } else { "" }
       is_after_gap = shown[index] > 0 and not shown.has(shown[index] - 1)
       is_before_gap = shown[index] < all.size - 1 and not shown.has(shown[index] + 1)
-      gutter =
-        "{number.pad_start(digit_count)}{if is_after_gap or is_before_gap { "⋮" } else { " " }} "
-      [Run { text: gutter, style: muted }] + row.runs
+      mark = if is_after_gap or is_before_gap { "⋮" } else { " " }
+      [Run { text: "{number.pad_start(digit_count)}{mark} ", style: muted }] + row.runs
     })
   })
 }
