@@ -11,3 +11,16 @@
 4. The answer is the textbook's. A program that has a type gets its most general one, and a program that has none gets a clash.
 5. Going back to a step shows just what it showed the first time.
 6. No key loses the teacher's program or stops the lecture, whatever she has typed.
+
+## Other rules that a user would notice
+- Every `let` is as general as it can be. A parameter has one type, and so has a `let rec` name inside its own definition.
+- `==` takes any two values of one type, even functions. `<` and `>` take only Int.
+- A text stays on one line, and has no escapes.
+- A syntax mistake or an undefined name is shown in the editor, and the lesson doesn't start until it's mended.
+- Equations are solved from the inside out and from left to right, and solving stops at the first clash.
+- When two unknowns are equal, the one with the lower number stays.
+- A chain goes inside a general definition only for something that was demanded there. Otherwise it passes through the use's own copy.
+- If a type would contain itself, both chains lead to where that unknown came from.
+- A type of more than about 200 characters is cut short with `…`, and so is one of about 80 in a chain.
+- A program has no size limit. End pauses each time the types grow by 100,000 nodes, and goes on when it's pressed again.
+- Nesting that overflows the stack, which takes more than 30,000 levels, is reported as a bug, and the key or paste is undone.
