@@ -10,7 +10,7 @@
 3. Every clash points to the pieces of source that really demanded the two types, and each link of its two chains follows from the next.
 4. The answer is the textbook's. A program that has a type gets its most general one, and a program that has none gets a clash.
 5. Going back to a step shows just what it showed the first time.
-6. No key loses the teacher's program or stops the lecture, whatever she has typed.
+6. Nothing that the teacher types loses her program or crashes the lecture.
 
 ## Other rules that a user would notice
 - Every `let` is as general as it can be. A parameter has one type, and so has a `let rec` name inside its own definition.
