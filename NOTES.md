@@ -1,8 +1,7 @@
 # Notes
 
 ## Open questions about the spec
-- The spec doesn't define the language. It's a small ML here, with `let`, `let rec`, `fun`, `if`, lists and pairs.
-- The spec doesn't say that programs are kept in files, so none is read or written. A program is typed or pasted.
+None.
 
 ## Rules that must always hold
 1. A type never contains itself.
@@ -13,6 +12,7 @@
 6. Nothing that the teacher types loses her program or crashes the lecture.
 
 ## Other rules that a user would notice
+- No file is read or written. A program is typed or pasted.
 - Every `let` is as general as it can be. A parameter has one type, and so has a `let rec` name inside its own definition.
 - `==` takes any two values of one type, even functions. `<` and `>` take only Int.
 - A text stays on one line, and has no escapes.
