@@ -48,3 +48,45 @@ test "a link gives its reason, and then the link that it rests on" {
   ]
   expect of_link(lesson, :right, right, 1).detail.ends_with("This is where Int comes from.")
 }
+
+// The pieces that a clash names, and lights, as putting an unknown inside a larger type.
+fn blamed(lesson: Lesson, both: [Chain; 2]) -> List<Span> {
+  caption = of_clash(lesson, both)
+
+  // The last light is where the unknown comes from.
+  spans = caption.lights[..caption.lights.size - 1].map(light => light.span)
+  named = listed(spans.map(span => cite(lesson, span)))
+  expect caption.detail.ends_with("is put inside a larger type by {named}.")
+  spans
+}
+
+// Expects the blame to fall on just the pieces that the program has between « and ».
+fn check_blame(marked: Str) {
+  source = marked.replace("«", "").replace("»", "")
+  (lesson, both) = at_clash(source)
+  spans = blamed(lesson, both)
+  var found = ""
+  for at in 0..=source.size {
+    found.add("»".repeat(spans.count(span => span.end == at)))
+    found.add("«".repeat(spans.count(span => span.start == at)))
+    if at < source.size { found.add(source[at..=at]) }
+  }
+
+  expect found == marked
+}
+
+test "a type that would contain itself is blamed on what makes it deeper" {
+  marked = each(
+    "let rec rev xs = if empty xs then [] else rev (tail xs) «::» head xs in rev",
+    "fun xs -> if empty xs then xs else «[xs]»",
+    "fun xs -> if empty xs then xs else xs «::» xs",
+    "let rec len xs = if empty xs then 0 else 1 + len («head» xs) in len",
+    "fun p -> (snd p, p == «(p, 1)»)",
+    "fun x -> x == (if true then [] else «[x]»)",
+    "fun x -> x == (if true then «[x]» else [])",
+    "fun x -> «x x»",
+    "fun x y -> (x == «[y]», y == «(1, x)»)",
+    "fun x -> let wrap y = [y] in x == «wrap» x",
+  )
+  check_blame(marked)
+}
