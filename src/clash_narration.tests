@@ -1,3 +1,6 @@
+import random
+import ./samples
+
 fn at_clash(source: Str) -> (Lesson, [Chain; 2]) {
   var lesson = Lesson.new(source)
   lesson.skip_to_end()
@@ -89,4 +92,87 @@ test "a type that would contain itself is blamed on what makes it deeper" {
     "fun x -> let wrap y = [y] in x == «wrap» x",
   )
   check_blame(marked)
+}
+
+test "each piece that's blamed is one that a link cites" (seed: u64) {
+  var rng = random.new(seed)
+  for _ in 0..50 {
+    var lesson = Lesson.new(samples.sample(edit rng).source())
+    lesson.skip_to_end()
+    if lesson.chains is some(both) and both[0].head is :unknown(_) {
+      cited = (both[0].links + both[1].links)
+        .filter_map(link => link.demand)
+        .map(id => lesson.solver.demands[id].source)
+      spans = blamed(lesson, both)
+      expect not spans.is_empty() and spans.all(span => cited.has(span))
+    }
+  }
+}
+
+// The rest of this file builds programs in which it's known what makes the one type deeper. In each
+// form, `$` is the expression so far, and `any` is a value with a type of its own.
+
+const helpers = """
+  let wrap a = [a] in let always a b = a in let id a = a in let apply f a = f a in
+  let swap p = (snd p, fst p) in
+  let rec map f xs = if empty xs then [] else f (head xs) :: map f (tail xs) in
+  """
+
+// The forms that add a level of one shape, those that keep it as deep as it was, and those that
+// just use it.
+data Forms { add: List<Text>, keep: List<Text>, use: List<Text> }
+
+const shapes: List<Forms> = [
+  Forms {
+    add: ["«[$]»", "($ «::» [])", "(«wrap» $)", "(apply «wrap» $)", "((fun a -> «[a]») $)"],
+    keep: ["(tail $)", "(any :: $)", "(map id $)", "(if true then [] else $)"],
+    use: ["empty $", "head $", "tail $", "$ == []", "map id $"],
+  },
+  Forms {
+    add: ["«($, any)»", "«(any, $)»"],
+    keep: ["(swap $)", "(if true then (any, any) else $)"],
+    use: ["fst $", "snd $", "fst $ == snd $"],
+  },
+  Forms {
+    add: ["«(fun a -> $)»", "(«always» $)"],
+    keep: ["(if true then always any else $)"],
+    use: ["$ any", "$ ($ any)"],
+  },
+]
+
+const keep_any_shape: List<Text> = [
+  "(id $)", "(apply id $)", "(head [$])", "(fst ($, 1))", "(let a = $ in a)", "((fun a -> a) $)",
+]
+
+const around_both: List<Text> = ["$", "[$]", "(1, $)", "(wrap $)", "(fun a -> $)", "($ :: [])"]
+
+// Compares `x` with something that has `x` inside it.
+fn self_containing(edit rng: random.Rng) -> Text {
+  var deep: Text = "x", earlier: Text = "1"
+  for _ in 0..rng.between(1, 3) {
+    forms = shapes[rng.below(shapes.size)]
+    deep = samples.pick(edit rng, forms.add).replace("$", deep)
+    if rng.chance(0.5) { deep = samples.pick(edit rng, forms.keep).replace("$", deep) }
+    if rng.chance(0.5) {
+      deep = samples.pick(edit rng, keep_any_shape).replace("$", deep)
+    }
+
+    earlier = if rng.chance(0.7) {
+      samples.pick(edit rng, forms.use).replace("$", "x")
+    } else {
+      "1"
+    }
+  }
+
+  around = samples.pick(edit rng, around_both)
+  var sides = [around.replace("$", "x"), around.replace("$", deep)]
+  rng.shuffle(edit sides)
+  "{helpers} fun x -> ({earlier}, {sides[0]} == {sides[1]})".replace("any", "(head [])")
+}
+
+test "just the pieces that add a level are blamed, whatever else the types pass through" (
+  seed: u64,
+) {
+  var rng = random.new(seed)
+  for _ in 0..20 { check_blame(self_containing(edit rng)) }
 }

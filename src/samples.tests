@@ -70,7 +70,7 @@ fn local(edit rng: random.Rng, depth: Int, scope: [Text]) -> Sample {
   :local(is_recursive, name, parameters, value, expression(edit rng, depth, scope + [name]))
 }
 
-fn pick(edit rng: random.Rng, words: [Text]) -> Text { words[rng.below(words.size)] }
+pub fn pick(edit rng: random.Rng, words: [Text]) -> Text { words[rng.below(words.size)] }
 
 pub fn Sample.source(self) -> Text {
   match self {
