@@ -6,7 +6,7 @@ None.
 ## Rules that must always hold
 1. A type never contains itself.
 2. Each use of a general definition gets fresh unknowns, so separate uses don't interfere.
-3. Every clash points to the pieces of source that really demanded the two types, and each link of its two chains follows from the next.
+3. Every clash points to the pieces of source that really demanded the two types, and each link of its two chains follows from the next. What it blames agrees with its chains, and includes the source that makes the two types conflict.
 4. The answer is the textbook's. A program that has a type gets its most general one, and a program that has none gets a clash.
 5. Going back to a step shows just what it showed the first time.
 6. Nothing that the teacher types loses her program or crashes the lecture.
@@ -20,7 +20,9 @@ None.
 - Equations are solved from the inside out and from left to right, and solving stops at the first clash.
 - When two unknowns are equal, the one with the lower number stays.
 - A chain goes inside a general definition only for something that was demanded there. Otherwise it passes through the use's own copy.
-- If a type would contain itself, both chains lead to where that unknown came from.
+- If a type would contain itself, both chains lead to where that unknown came from. The clash names and lights each piece that makes the one type deeper than the other, and each is one that a link cites.
+- A piece that gives both types a level alike isn't blamed, and nor is one that only hands a level on, as `tail` does in `x == tail [x]`.
+- If either of two levels could be the extra one, the inner one is blamed, as the second `[x]` is in `[x] == [[x]]`.
 - A type of more than about 200 characters is cut short with `…`, and so is one of about 80 in a chain.
 - A program has no size limit. End pauses each time the types grow by 100,000 nodes, and goes on when it's pressed again.
 - Nesting that overflows the stack, which takes more than 30,000 levels, is reported as a bug, and the key or paste is undone.

@@ -54,6 +54,7 @@ Types are written `Int`, `Bool`, `Text`, `[Int]`, `(Int, Bool)` and `Int -> Bool
 ## What's only tested
 - Made-up programs get the same type as from a separate, textbook version of the algorithm, and clash just when it finds no type.
 - In their clashes, each link follows from the equation that it cites, and each chain ends at source that demands its type.
+- When a type would contain itself, each piece that's blamed is one that a link cites. In programs that are built to have known culprits, just those are blamed.
 - Going back finds each step as it was.
 - The parser, the captions and the screen, including random keys in windows of random sizes.
 
@@ -64,7 +65,7 @@ Indexes and arithmetic are checked as the program runs. If a check fails, that k
 |-|-|
 | tokens, syntax, demands | Reading a program, and the equations that it demands |
 | types, proofs/types | The graph of types, with its claims and their proofs |
-| solver, chains | Solving the equations, and explaining a clash |
+| solver, chains, blame | Solving the equations, explaining a clash, and finding what makes a type contain itself |
 | lesson, app | Stepping, and what the user is looking at |
 | notation, narration, clash_narration | Types and steps in words |
 | view, editor_view, lesson_view, panes | The screen and its keys |

@@ -4,8 +4,10 @@
 // Each equation that solved an unknown joined its two sides, so the types that are known to be
 // equal form a tree, with one shape or one unsolved unknown at its root. A chain follows those
 // trees.
+import ./blame
 import ./demands { DemandId }
 import ./solver { Equation, EquationId, Side, Solver, Worked }
+import ./source { Span }
 import ./syntax { PartId }
 import ./types { Head, Kind, TypeId }
 
@@ -20,8 +22,8 @@ pub data Place { part: PartId, position: List<Descent> = [] }
 pub data Link { place: Place, demand: DemandId? }
 
 // Why one side of the equation has a certain shape, or holds a certain unknown.
-// `wrappers` are the demands whose shapes put that unknown inside this side.
-pub data Chain { head: Head, links: List<Link>, wrappers: List<DemandId> = [] } where links.size > 0
+// `wrappers` are the pieces of source that put that unknown deeper in this side than in the other.
+pub data Chain { head: Head, links: List<Link>, wrappers: List<Span> = [] } where links.size > 0
 
 pub fn Chain.origin(self) -> read Link { @links[@links.size - 1] }
 
@@ -33,10 +35,14 @@ pub fn explain(solver: Solver) -> [Chain; 2]? {
     else return [tracer.chain_to_shape(equation, :left), tracer.chain_to_shape(equation, :right)]
 
   unknown = solver.graph.resolve(equation.side(side))
-  [
+  var both = [
     tracer.chain_to_unknown(equation, :left, unknown),
     tracer.chain_to_unknown(equation, :right, unknown),
   ]
+
+  (bare, wrapped) = (Int(side), 1 - Int(side))
+  both[wrapped].wrappers = blame.wrappers(solver.demands, both[bare].links, both[wrapped].links)
+  both
 }
 
 // A trail leads to a node, and all of its places have that node's type.
@@ -96,15 +102,13 @@ fn Tracer.chain_to_unknown(edit self, equation: Equation, side: Side, unknown: T
 
   var trail = @trail_to_side(equation, side)
   var root = @follow_to_root(edit trail, equation.side(side))
-  var wrappers = List<DemandId>()
   while root != unknown {
-    wrappers.push_unique(@maker(root))
     index = graph.nodes[root].children.find_where(child => holders.has(child))
       else panic("both sides hold the unknown")
     root = @follow_to_root(edit trail, @descend(edit trail, root, index))
   }
 
-  Chain { head: graph.nodes[unknown].head, links: links_of(trail), wrappers }
+  Chain { head: graph.nodes[unknown].head, links: links_of(trail) }
 }
 
 // The trail from the subject of the equation's demand, through each split, to one of its sides.

@@ -30,7 +30,7 @@ pub fn of_clash(lesson: Lesson, both: [Chain; 2]) -> Caption {
 
   unknown = conclusion(left)
   origin = source_of(lesson, both[Int(bare)].origin())
-  wrappers = both[Int(wrapped)].wrappers.map(id => lesson.solver.demands[id].source)
+  wrappers = both[Int(wrapped)].wrappers
   cited = listed(wrappers.map(span => cite(lesson, span)))
   Caption {
     headline,

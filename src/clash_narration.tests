@@ -94,6 +94,27 @@ test "a type that would contain itself is blamed on what makes it deeper" {
   check_blame(marked)
 }
 
+test "a piece that adds nothing to the difference isn't blamed" {
+  marked = each(
+    "fun x y -> x == (y :: tail «[x]»)",
+    "fun y ys -> let z = y :: ys in «[z]» == ys",
+    "fun x y -> let p = (x, y) in (x == y, p == «(y, p)»)",
+    "fun x y g -> let always a b = a in (g x, (x == g y, g == «always»))",
+    "fun x -> [x] == [«[x]»]",
+    "«head» == tail",
+  )
+  check_blame(marked)
+}
+
+test "chains that meet and then part again blame the source of each extra level" {
+  marked = each(
+    "fun p -> if fst p == snd p then p else «(fst p, p)»",
+    "fun a y -> let q = («[«[a]»]», a) in q == «(y, q)»",
+    "fun a y -> let q = (a, («(a, 1)», 1)) in (y, q) == q",
+  )
+  check_blame(marked)
+}
+
 test "each piece that's blamed is one that a link cites" (seed: u64) {
   var rng = random.new(seed)
   for _ in 0..50 {

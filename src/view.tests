@@ -98,6 +98,19 @@ test "a clash lights both culprits, and each chain can be followed back to its o
   expect screen.press("{up}{up}").runs() == frame.runs()
 }
 
+test "a type that would contain itself lights where it comes from, and what makes it deeper" {
+  (program, lit) = each(
+    (
+      "let rec rev xs = if empty xs then [] else rev (tail xs) :: head xs in rev",
+      "rev (tail xs)|::",
+    ),
+    ("let rec len xs = if empty xs then 0 else 1 + len (head xs) in len", "(|head| xs)"),
+    ("fun xs -> if empty xs then xs else [xs]", "empty|[xs]"),
+  )
+  var screen = Screen.new(program, (100, 24))
+  expect lit_source(screen.press("{run}{end}")) == lit
+}
+
 test "Enter goes back to when a link's equation was solved" {
   var screen = Screen.new(clashing)
   frame = screen.press("{run}{end}{down.repeat(4)}\r")
