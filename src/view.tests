@@ -52,6 +52,38 @@ fn lit_source(frame: tui.Frame) -> Text {
   pieces.join("|")
 }
 
+// The program's characters without its spaces, as ^ if lit, as _ if just underlined, or else as a
+// dot.
+fn marks(frame: tui.Frame) -> Text {
+  var found = ""
+  for row in frame.runs()[2..] {
+    if row.any(each => each.text.contains("╰")) { break }
+    for piece in row.filter(each => not each.style.dim) {
+      mark = if piece.style.reverse { "^" } else if piece.style.underline { "_" } else { "." }
+      found.add(mark.repeat(piece.text.replace("│", "").replace(" ", "").size))
+    }
+  }
+
+  found
+}
+
+test "an operator is lit for its own result, and the rest of its expression is underlined" {
+  var screen = Screen.new("1 + 2 + 3"), seen = List<Text>()
+  _ = screen.press(run)
+  while screen.app.viewer is some(viewer) and not viewer.lesson.is_over() {
+    frame = screen.press(right)
+    if frame.text().contains("`+` gives Int") { seen.push(marks(frame)) }
+  }
+
+  expect seen == ["_^_..", "___^_", "_^_..", "___^_"]
+}
+
+test "an operator is lit at the end of a chain" {
+  var screen = Screen.new("not (1 + 2)")
+  frame = screen.press("{run}{end}\t\t{down.repeat(9)}")
+  expect frame.text().contains("This is where Int comes from.") and marks(frame) == "...__^__"
+}
+
 test "a step lights its source, marks its equation and shows which types it changed" {
   var screen = Screen.new("let id x = x in\n(id 1, id true)")
   frame = screen.press("{run}3{right.repeat(8)}")
