@@ -1,7 +1,10 @@
 // These tests type into the whole view, with no terminal.
 import random
 import extra/tui
+import ./demands { DemandId }
+import ./lesson { Lesson }
 import ./samples
+import ./syntax { PartId }
 
 const up = "\x1b[A"
 const down = "\x1b[B"
@@ -184,6 +187,59 @@ test "Ctrl-N clears the program, which undo brings back" {
 test "End pauses and says so, on a program whose type would fill all memory" {
   var screen = Screen.new("let a x = x in " + "let a = (a, a) in ".repeat(60) + "a")
   expect screen.press("{run}{end}").text().contains("paused, as the types are huge")
+}
+
+// The `marks` of a demand's source, and of the part that it's shown to be about.
+fn marks_for(lesson: Lesson, demand: DemandId, part: PartId) -> Text {
+  (lit, subject) = (lesson.solver.demands[demand].source, lesson.program.parts[part].span)
+  var wanted = ""
+  for at, byte in lesson.program.source.bytes {
+    if byte.is_space() { continue }
+    wanted.add(
+      if lit.start <= at < lit.end {
+        "^"
+      } else if subject.start <= at < subject.end {
+        "_"
+      } else {
+        "."
+      }
+    )
+  }
+
+  wanted
+}
+
+fn Screen.lesson(self) -> Lesson {
+  viewer = @app.viewer else panic("there's no lesson")
+  viewer.lesson
+}
+
+test "every step and link about an equation lights just the source that demands it" (seed: u64) {
+  var rng = random.new(seed)
+  program = samples.sample(edit rng).source()
+
+  // The program gets a quarter of the rows, and all of it has to be in view.
+  var screen = Screen.new(program, (80, 24 + 4 * (program.lines().size + program.size / 40)))
+  var frame = screen.press("{run}2")
+  while not screen.lesson().is_over() {
+    lesson = screen.lesson()
+    if lesson.current_demand() is some(id) {
+      expect marks(frame) == marks_for(lesson, id, lesson.solver.demands[id].subject)
+    }
+
+    frame = screen.press(right)
+  }
+
+  lesson = screen.lesson()
+  both = lesson.chains else return
+  for chain in both {
+    for index, link in chain.links {
+      frame = screen.press(if index == 0 { "\t" } else { down })
+      if link.demand is some(id) {
+        expect marks(frame) == marks_for(lesson, id, link.place.part)
+      }
+    }
+  }
 }
 
 const lesson_keys = [right, right, left, up, down, down, end, "\x1b[H", "1", "2", "3", "\t", "\r"]
