@@ -10,6 +10,7 @@ None.
 4. The answer is the textbook's. A program that has a type gets its most general one, and a program that has none gets a clash.
 5. Going back to a step shows just what it showed the first time.
 6. Nothing that the teacher types loses her program or crashes the lecture.
+7. Every step or link about an equation lights the source that demands it.
 
 ## Other rules that a user would notice
 - No file is read or written. A program is typed or pasted.
@@ -18,6 +19,7 @@ None.
 - A text stays on one line, and has no escapes.
 - A syntax mistake or an undefined name is shown in the editor, and the lesson doesn't start until it's mended.
 - Equations are solved from the inside out and from left to right, and solving stops at the first clash.
+- A step or a link underlines the part that it's about, unless that's just what is lit. An operator is lit for its result as for its operands, and the rest of its expression is underlined.
 - When two unknowns are equal, the one with the lower number stays.
 - A chain goes inside a general definition only for something that was demanded there. Otherwise it passes through the use's own copy.
 - If a type would contain itself, both chains lead to where that unknown came from. The clash names and lights each piece that makes the one type deeper than the other, and each is one that a link cites.

@@ -55,6 +55,7 @@ Types are written `Int`, `Bool`, `Text`, `[Int]`, `(Int, Bool)` and `Int -> Bool
 - Made-up programs get the same type as from a separate, textbook version of the algorithm, and clash just when it finds no type.
 - In their clashes, each link follows from the equation that it cites, and each chain ends at source that demands its type.
 - When a type would contain itself, each piece that's blamed is one that a link cites. In programs that are built to have known culprits, just those are blamed.
+- In made-up programs, each step or link that's about an equation lights just the source that demands it.
 - Going back finds each step as it was.
 - The parser, the captions and the screen, including random keys in windows of random sizes.
 

@@ -110,9 +110,10 @@ fn nearest(count: Size, targets: [Int], limit: Size) -> List<Size> {
     .sorted()
 }
 
-// A light is drawn over any longer one. Reverse video and underlining still show with no colors.
+// A range is drawn over any longer one, so an operator shows inside its underlined expression.
+// Reverse video and underlining still show with no colors.
 fn light_ranges(caption: Caption) -> List<StyledRange> {
-  var ranges = caption.lights.sorted_by(light => light.span.start - light.span.end).map(light => {
+  var ranges = caption.lights.map(light => {
     style = Style { color: color(light.role), reverse: true }
     StyledRange { start: light.span.start, end: light.span.end, style }
   })
@@ -123,6 +124,7 @@ fn light_ranges(caption: Caption) -> List<StyledRange> {
     ranges.push(StyledRange { start: subject.start, end: subject.end, style })
   }
 
+  ranges.sort_by(range => range.start - range.end)
   ranges
 }
 
