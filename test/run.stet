@@ -42,6 +42,11 @@ fn main() {
   wait_for(terminal, edit screen, "Bool is demanded by `true` on line 2002.")
   terminal.add(down.bytes)
   wait_for(terminal, edit screen, "Why is `f` : Int -> _?")
+
+  // Here the unknown passes through every line, and only the last one makes its type deeper.
+  looping = "fun x -> let y = tail x in\n" + "let y = tail y in\n".repeat(2000) + "x == [y]"
+  terminal.add("e{clear}\x1b[200~{looping}\x1b[201~{run}{end}".bytes)
+  wait_for(terminal, edit screen, "is put inside a larger type by `[y]` on")
   terminal.add("q".bytes)
 
   // Read to the end, since it can't end while the terminal's buffer is full.
