@@ -96,16 +96,18 @@ type Giver = piece(Span) | start(Size)
 
 // Goes around the loop from a type with `count` levels, and returns who gave it the extra ones.
 fn left_over(hops: [Hop], count: Size) -> Set<Span> {
-  var levels = List.filled_by(count, index => Giver.start(index))
+  // The outermost level is last, since a type can be very deep and changes near the outside.
+  var levels = List.filled_by(count, index => Giver.start(index)).reversed()
   var taken = Map<Giver, List<Giver>>()
   for hop in hops {
-    for _ in 0..hop.added { levels.insert(hop.skipped, :piece(hop.piece)) }
+    for _ in 0..hop.added { levels.insert(levels.size - hop.skipped, :piece(hop.piece)) }
     for _ in hop.added..0 {
-      taken.get_or_insert(:piece(hop.piece), []).push(levels.remove(hop.skipped))
+      taken.get_or_insert(:piece(hop.piece), []).push(levels.remove(levels.size - 1 - hop.skipped))
     }
   }
 
   // The loop ends in the part where it began, so the outer levels are the ones that it began with.
+  levels.reverse()
   for index, giver in levels[..count] { taken[:start(index)] = [giver] }
 
   // A piece that takes a level off and puts one on, as `::` can, only hands it on.
