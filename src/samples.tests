@@ -88,3 +88,55 @@ pub fn Sample.source(self) -> Text {
     }
   }
 }
+
+// The operators as README.md lists them, loosest first.
+const levels: List<List<Text>> = [["||"], ["&&"], ["==", "<", ">"], ["::", "++"], ["+", "-"], ["*"]]
+
+// Writes the program as a person would, with only the parentheses that it needs.
+pub fn Sample.natural_source(self) -> Text { @written(0, is_last: true) }
+
+// Anything looser than `level` needs parentheses here. So does a form that runs on to the right,
+// such as `fun`, unless it's the last thing in its expression.
+fn Sample.written(self, level: Int, is_last: Bool) -> Text {
+  (call_level, argument_level) = (levels.size, levels.size + 1)
+  runs_on = self is :function(..) | :choice(..) | :local(..)
+  if runs_on and not is_last { return "({@natural_source()})" }
+
+  match self {
+    :literal(word) | :name(word) => word
+    :function(parameters, body) => "fun {parameters.join(" ")} -> {body.natural_source()}"
+    :call(..) if level > call_level => "({@natural_source()})"
+    :call(callee, argument) =>
+      "{callee.written(call_level, false)} {argument.written(argument_level, false)}"
+    :pair(first, second) => "({first.natural_source()}, {second.natural_source()})"
+    :list(items) => "[{items.map(item => item.natural_source()).join(", ")}]"
+    :operation(symbol, left, right) => {
+      own = levels.find_where(symbols => symbols.has(symbol)) else panic("it's an operator")
+      if level > own { return "({@natural_source()})" }
+      (left_level, right_level) = if symbol is "::" | "++" {
+        (own + 1, own)
+      } else {
+        (own, own + 1)
+      }
+
+      "{left.written(left_level, false)} {symbol} {right.written(right_level, is_last)}"
+    }
+    :choice(condition, yes, no) =>
+      "if {condition.natural_source()} then {yes.natural_source()} else {no.natural_source()}"
+    :local(is_recursive, name, parameters, value, body) => {
+      keyword = if is_recursive { "let rec" } else { "let" }
+      defined = ([name] + parameters).join(" ")
+      "{keyword} {defined} = {value.natural_source()} in\n{body.natural_source()}"
+    }
+  }
+}
+
+// A deeper tree than `sample` makes, with many more operators. It seldom has a type.
+pub fn deep_sample(edit rng: random.Rng, depth: Int = 3) -> Sample {
+  if depth == 0 or rng.chance(0.2) { return expression(edit rng, rng.below(4), names) }
+  :operation(
+    pick(edit rng, operators),
+    deep_sample(edit rng, depth - 1),
+    deep_sample(edit rng, depth - 1),
+  )
+}

@@ -1,3 +1,7 @@
+import random
+import ./reading { read_sample }
+import ./samples
+
 // The text of each part that's made of other parts, in order.
 fn groups(source: Str) -> Text {
   parse(source).parts
@@ -45,4 +49,23 @@ test "any words are either read whole, or refused at one of them" (choices: List
   }
 
   expect program.text_of(program.whole()) == source
+}
+
+test "a made-up program is read the same with all its parentheses as with the fewest" (seed: u64) {
+  var rng = random.new(seed)
+  for _ in 0..10 {
+    sample = samples.deep_sample(edit rng)
+    expect read_sample(sample.source()) == sample
+    expect read_sample(sample.natural_source()) == sample
+  }
+}
+
+test "a program that has only the parentheses that it needs is written back as it was" {
+  source = each(
+    "a - b - (c - d) * e :: f g (h i) :: []",
+    "(a :: b) :: c ++ d == e || f && (g || h)",
+    "(if a then b else c) + (fun x -> x) 1 * if d then e else f + 1",
+    "let rec f x = let y = x in\ny in\nf (fun z -> z, [1, 2])",
+  )
+  expect read_sample(source).natural_source() == source
 }
