@@ -1,5 +1,6 @@
 import random
 import ./demands { Pattern }
+import ./exercises
 import ./notation
 import ./samples
 import ./solving { solve_all }
@@ -141,10 +142,10 @@ fn brings_in(run: Solver, link: Link, head: Head) -> Bool {
 fn could_demand(source: Str, kind: Kind) -> Bool {
   word = source.trim_chars(ascii_set("()"))
   match kind {
-    :int => word is "1" | "+" | "-" | "*" | "<" | ">"
+    :int => word is "0" | "1" | "2" | "+" | "-" | "*" | "<" | ">"
     :bool =>
       word is "true" | "not" | "empty" | "==" | "<" | ">" | "&&" | "||" or word.starts_with("if ")
-    :text => word is "\"s\"" | "++"
+    :text => word is "\"s\"" | "\"a\"" | "\"one\"" | "\"\"" | "++"
     :list => word is "::" | "head" | "tail" | "empty" or word.starts_with("[")
     :pair => word is "fst" | "snd" or source.starts_with("(") and source.contains(",")
     :function => word is "fst" | "snd" | "head" | "tail" | "empty" | "not" or word.contains(" ")
@@ -193,6 +194,15 @@ test "each link follows from its demand, and each chain ends at source that dema
 ) {
   var rng = random.new(seed)
   for _ in 0..50 { check_clash(samples.sample(edit rng).source()) }
+}
+
+test "the chains are right for every slip in a list recursion" {
+  for sample in exercises.with_one_slip() { check_clash(sample.natural_source()) }
+}
+
+test "the chains are right for several slips at once" (seed: u64) {
+  var rng = random.new(seed)
+  check_clash(exercises.with_slips(edit rng).natural_source())
 }
 
 test "a chain doesn't grow with the work that a definition stands for" {

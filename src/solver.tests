@@ -1,6 +1,7 @@
 import random
+import ./exercises
 import ./notation
-import ./samples
+import ./samples { Sample }
 import ./solving { solve_all }
 import ./textbook
 
@@ -76,16 +77,42 @@ test "two types with 2^64 leaves are compared in a few hundred steps" {
   expect solver.clash() is none and solver.worked.size < 300
 }
 
+// `source` is one way to write the sample.
+fn check_answer(sample: Sample, source: Text) {
+  answer = verdict(source)
+  match textbook.principal_type(sample) {
+    some(expected) => expect (source, answer) == (source, expected)
+    none => expect answer is "clash" | "contains itself"
+  }
+}
+
 test "made-up programs get the textbook's answer" (seed: u64) {
   var rng = random.new(seed)
   for _ in 0..50 {
     sample = samples.sample(edit rng)
-    answer = verdict(sample.source())
-    match textbook.principal_type(sample) {
-      some(expected) => expect (sample.source(), answer) == (sample.source(), expected)
-      none => expect answer is "clash" | "contains itself"
-    }
+    check_answer(sample, sample.source())
   }
+}
+
+test "list recursions get their usual types" {
+  for (source, expected) in exercises.solutions { expect verdict(source) == expected }
+}
+
+test "every slip in a list recursion gets the textbook's answer" {
+  for sample in exercises.with_one_slip() { check_answer(sample, sample.natural_source()) }
+}
+
+test "several slips at once get the textbook's answer" (seed: u64) {
+  var rng = random.new(seed)
+  sample = exercises.with_slips(edit rng)
+  check_answer(sample, sample.natural_source())
+}
+
+test "slips often leave a type, and often fail in each way" {
+  answers = exercises.with_one_slip().map(sample => verdict(sample.natural_source()))
+  expect answers.count(answer => answer == "clash") > 200
+  expect answers.count(answer => answer == "contains itself") > 200
+  expect answers.count(answer => answer.contains("->")) > 100
 }
 
 test "made-up programs often have a type, and often fail in each way" {

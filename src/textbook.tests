@@ -95,7 +95,7 @@ fn Model.built_in(edit self, name: Str) -> Term {
 
 fn Model.infer(edit self, sample: Sample, scope: [Scheme]) -> Term {
   match sample {
-    :literal("1") => int
+    :literal(word) if word[0].is_digit() => int
     :literal("true") => bool
     :literal(_) => text
     :name(name) => {
