@@ -1,5 +1,9 @@
 import random
+import ./demands { DemandId }
+import ./exercises
 import ./samples
+import ./solver { Solver }
+import ./syntax { PartId }
 
 fn at_clash(source: Str) -> (Lesson, [Chain; 2]) {
   var lesson = Lesson.new(source)
@@ -115,19 +119,107 @@ test "chains that meet and then part again blame the source of each extra level"
   check_blame(marked)
 }
 
+// The lesson at its end, and what's blamed, if a type would contain itself.
+fn self_containment(source: Str) -> (Lesson, [Chain; 2], List<Span>)? {
+  var lesson = Lesson.new(source)
+  lesson.skip_to_end()
+  both = try lesson.chains
+  if both[0].head is :unknown(_) { (lesson, both, blamed(lesson, both)) } else { none }
+}
+
+fn check_blame_is_cited(source: Str) {
+  (lesson, both, spans) = self_containment(source) else return
+  cited = (both[0].links + both[1].links)
+    .filter_map(link => link.demand)
+    .map(id => lesson.solver.demands[id].source)
+  expect not spans.is_empty() and spans.all(span => cited.has(span))
+}
+
 test "each piece that's blamed is one that a link cites" (seed: u64) {
   var rng = random.new(seed)
-  for _ in 0..50 {
-    var lesson = Lesson.new(samples.sample(edit rng).source())
-    lesson.skip_to_end()
-    if lesson.chains is some(both) and both[0].head is :unknown(_) {
-      cited = (both[0].links + both[1].links)
-        .filter_map(link => link.demand)
-        .map(id => lesson.solver.demands[id].source)
-      spans = blamed(lesson, both)
-      expect not spans.is_empty() and spans.all(span => cited.has(span))
-    }
+  for _ in 0..50 { check_blame_is_cited(samples.sample(edit rng).source()) }
+  for _ in 0..5 {
+    check_blame_is_cited(exercises.with_slips(edit rng).natural_source())
   }
+}
+
+// The demands that the chains cite. A use stands for all the demands inside its definition too.
+fn relied_on(solver: Solver, both: [Chain; 2]) -> Set<DemandId> {
+  var ids = Set.of((both[0].links + both[1].links).filter_map(link => link.demand))
+  var used = Set<PartId>(), definitions = List<Span>()
+  for id, demand in reverse solver.demands {
+    if demand.rule == :generalization and used.has(demand.subject) {
+      definitions.push(demand.source)
+    }
+
+    if definitions.any(span => span.start <= demand.source.start < span.end) { ids.add(id) }
+    if ids.has(id) and demand.need is :copy_of(name) { used.add(name) }
+  }
+
+  ids
+}
+
+// Whether there's a clash if all the other equations are left out.
+fn clash_alone(lesson: Lesson, ids: Set<DemandId>) -> Bool {
+  var kept = lesson.solver.demands
+  for id, demand in lesson.solver.demands {
+    if not ids.has(id) { kept[id].need = :equal(:part(demand.subject)) }
+  }
+
+  var run = Solver.new(lesson.program.parts.size, kept)
+  while not run.is_finished() { _ = run.step() }
+  run.clash() is not none
+}
+
+fn check_chains_conflict(source: Str) {
+  var lesson = Lesson.new(source)
+  lesson.skip_to_end()
+  both = lesson.chains else return
+  expect (source, clash_alone(lesson, relied_on(lesson.solver, both))) == (source, true)
+}
+
+test "the equations that a slip's chains cite are enough for a clash" {
+  for sample in exercises.with_one_slip() { check_chains_conflict(sample.natural_source()) }
+}
+
+test "the equations that any chains cite are enough for a clash" (seed: u64) {
+  var rng = random.new(seed)
+  for _ in 0..5 {
+    check_chains_conflict(exercises.with_slips(edit rng).natural_source())
+  }
+
+  for _ in 0..20 { check_chains_conflict(samples.sample(edit rng).source()) }
+}
+
+test "the equations that a slip's chains cite don't clash without the blamed pieces" {
+  for sample in exercises.with_one_slip() {
+    source = sample.natural_source()
+    check_blame_is_cited(source)
+    (lesson, both, pieces) = self_containment(source) else continue
+    (demands, ids) = (lesson.solver.demands, relied_on(lesson.solver, both))
+
+    // A definition may demand the same level twice, and only one of those pieces is on the chain.
+    if ids.any(id => demands[id].rule == :definition_use) { continue }
+    others = ids.filter(id => not pieces.has(demands[id].source))
+    expect (source, clash_alone(lesson, others)) == (source, false)
+  }
+}
+
+test "of two slips that conflict in one equation, the second is blamed once the first is mended" {
+  check_blame("let rec last xs = if empty xs then head xs else [last («head» xs)] in last")
+  check_blame("let rec last xs = if empty xs then head xs else «[last (tail xs)]» in last")
+}
+
+test "a student's slip is blamed, and not the correct lines around it" {
+  marked = each(
+    "let rec last xs = if empty (tail xs) then «head» xs else tail xs in last",
+    "let rec has x xs = not (empty xs) && (x == head xs || has x «[tail xs]») in has",
+    "let rec take n xs = if n < 1 then [] else «[head xs, take (n - 1) (tail xs)]» in take",
+    "let rec map f xs = if empty xs then [] else f (head xs) :: «map map» (tail xs) in map",
+    "let rec add xs ys = if empty xs then ys else head xs :: add («head» xs) ys in add",
+    "let rec keep p xs = let rest = «[keep p (tail xs)]» in if p (head xs) then rest else [] in keep",
+  )
+  check_blame(marked)
 }
 
 // The rest of this file builds programs in which it's known what makes the one type deeper. In each
