@@ -1,7 +1,9 @@
 // These tests type into the whole view, with no terminal.
 import random
 import extra/tui
+import ./app { Focus }
 import ./demands { DemandId }
+import ./exercises
 import ./lesson { Lesson }
 import ./samples
 import ./syntax { PartId }
@@ -214,10 +216,7 @@ fn Screen.lesson(self) -> Lesson {
   viewer.lesson
 }
 
-test "every step and link about an equation lights just the source that demands it" (seed: u64) {
-  var rng = random.new(seed)
-  program = samples.sample(edit rng).source()
-
+fn check_lights(program: Str) {
   // The program gets a quarter of the rows, and all of it has to be in view.
   var screen = Screen.new(program, (80, 24 + 4 * (program.lines().size + program.size / 40)))
   var frame = screen.press("{run}2")
@@ -242,6 +241,16 @@ test "every step and link about an equation lights just the source that demands 
   }
 }
 
+test "every step and link about an equation lights just the source that demands it" (seed: u64) {
+  var rng = random.new(seed)
+  check_lights(samples.sample(edit rng).source())
+}
+
+test "the same is lit in list recursions that have slips" {
+  var rng = random.new(each(0..12))
+  check_lights(exercises.with_slips(edit rng).natural_source())
+}
+
 const lesson_keys = [right, right, left, up, down, down, end, "\x1b[H", "1", "2", "3", "\t", "\r"]
 
 type Extent = Int where 0 <= it <= 100
@@ -259,6 +268,38 @@ test "no keys stop a lesson or change its program, on a screen of any size" (
   expect screen.app.viewer is not none
   _ = screen.press("e")
   expect screen.app.viewer is none and screen.app.editor.text() == program
+}
+
+// Steps through a lesson and all the way back, and then wanders. A step has to look as it did the
+// first time, however it's reached, and so does a part or a link that's picked in it.
+fn check_going_back(edit rng: random.Rng, program: Str) {
+  var screen = Screen.new(program, (rng.between(40, 100), rng.between(16, 40)))
+  var frames: List<tui.Frame> = [screen.press(run)]
+  while not screen.lesson().is_over() { frames.push(screen.press(right)) }
+  for frame in reverse frames[..frames.size - 1] {
+    expect screen.press(left).runs() == frame.runs()
+  }
+
+  var first_seen = Map<(Size, Focus), tui.Frame>()
+  for step, frame in frames { first_seen[(step, :step)] = frame }
+  for _ in 0..40 {
+    frame = screen.press(lesson_keys[rng.below(lesson_keys.size)])
+    viewer = screen.app.viewer else panic("there's no lesson")
+    expect first_seen.get_or_insert((viewer.lesson.steps_taken, viewer.focus), frame).runs()
+      == frame.runs()
+  }
+
+  expect screen.press("e{run}").runs() == frames[0].runs()
+}
+
+test "going back shows each step just as it was drawn the first time" (seed: u64) {
+  var rng = random.new(seed)
+  check_going_back(edit rng, samples.sample(edit rng).natural_source())
+}
+
+test "going back draws the same in list recursions that have slips" {
+  var rng = random.new(each(0..8))
+  check_going_back(edit rng, exercises.with_slips(edit rng).natural_source())
 }
 
 test "any characters can be in a program's texts and comments" (text: Text) {
