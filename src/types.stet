@@ -31,7 +31,10 @@ pub type Types {
   heights: ProofOnly<Heights> = proof_only(Heights { of: [] }),
 }
   claim every node in @nodes {
-    if node.head is :unknown(_) { node.children.size <= 1 }
+    match node.head {
+      :unknown(_) => node.children.size <= 1
+      :shape(kind) => node.children.size == kind.child_count
+    }
   }
 
   // Each node is higher than its children, which leaves no room for a cycle.
@@ -55,6 +58,36 @@ pub spec fn Types.contains_any(self, outer: TypeId, ids: Set<TypeId>) -> Bool {
   any id in ids { @contains(outer, id) }
 }
 
+// A type written out in full, with each solved unknown replaced by its solution.
+pub spec type Tree = unknown(TypeId) | shape(Kind, first: Tree, second: Tree) | no_child
+
+pub spec fn Types.tree(self, id: TypeId) -> Tree {
+  decreases if id < @nodes.size { @heights.of[id] } else { 0 }
+
+  if id >= @nodes.size or @nodes[id].is_unsolved() { return :unknown(id) }
+  Node { head, children } = @nodes[id]
+  :shape(kind) = head else return @tree(children[0])
+  :shape(
+    kind,
+    if children.size > 0 { @tree(children[0]) } else { :no_child },
+    if children.size > 1 { @tree(children[1]) } else { :no_child },
+  )
+}
+
+// The same tree, with other unknowns in place of the general ones.
+pub spec fn renamed(tree: Tree, general: Set<TypeId>, fresh: Map<TypeId, TypeId>) -> Tree {
+  match tree {
+    :unknown(id) => if general.has(id) and fresh.get(id) is some(other) {
+      :unknown(other)
+    } else {
+      tree
+    }
+    :shape(kind, first, second) =>
+      :shape(kind, renamed(first, general, fresh), renamed(second, general, fresh))
+    :no_child => tree
+  }
+}
+
 pub proof fn no_type_contains_itself(types: Types, id: TypeId) {
   require id < types.nodes.size
   claim every child in types.nodes[id].children { not types.contains(child, id) }
@@ -74,14 +107,14 @@ pub fn Types.add_unknown(edit self) -> TypeId {
 }
 
 pub fn Types.add_shape(edit self, kind: Kind, take children: List<TypeId>) -> TypeId {
-  require children.all(child => child < @nodes.size)
+  require children.size == kind.child_count, children.all(child => child < @nodes.size)
 
   @add(Node { head: :shape(kind), children })
 }
 
 fn Types.add(edit self, take node: Node) -> TypeId {
   proved require node.children.all(child => child < @nodes.size)
-  proved require node.head is :shape(_) or node.children.is_empty()
+  proved require node.children.size == if node.head is :shape(kind) { kind.child_count } else { 0 }
   claim @nodes == old @nodes + [node] and result == old @nodes.size
 
   @heights = proof_only(Heights { of: @heights.of + [highest(@heights.of) + 1] })
@@ -163,6 +196,7 @@ pub fn Types.solve(edit self, unknown: TypeId, solution: TypeId) -> Bool {
 // those is shared with the original. Returns the copy of each node that has one.
 pub fn Types.fresh_copy(edit self, root: TypeId, general: Set<TypeId>) -> Map<TypeId, TypeId> {
   require root < @nodes.size
+  require general.all(id => id < @nodes.size and @nodes[id].is_unsolved())
   claim (old @nodes).is_prefix_of(@nodes)
 
   // Just the nodes that contain a general unknown are replaced, and by nodes that are new.
@@ -182,6 +216,10 @@ pub fn Types.fresh_copy(edit self, root: TypeId, general: Set<TypeId>) -> Map<Ty
     }
   }
 
+  // Apart from those unknowns, the copy is the same type as the original.
+  claim is_copy(old @nodes, @nodes, result)
+  claim @tree(result.get(root) else root) == renamed((old self).tree(root), general, result)
+
   spec before = self
   order = @nodes_in(root).keys()
   var copies = Map<TypeId, TypeId>()
@@ -194,6 +232,7 @@ pub fn Types.fresh_copy(edit self, root: TypeId, general: Set<TypeId>) -> Map<Ty
     invariant every _, fresh in copies { before.nodes.size <= fresh < @nodes.size }
     invariant has_own_unknowns(@nodes, copies, general)
     invariant avoids(before, @nodes, general)
+    invariant is_copy(before.nodes, @nodes, copies)
 
     prove before.contains(root, id)
     proof inner_is_no_higher(before, root, id)
@@ -225,7 +264,27 @@ pub fn Types.fresh_copy(edit self, root: TypeId, general: Set<TypeId>) -> Map<Ty
     new_node_avoids(before, self, general, fresh, id)
   }
 
+  proof copy_is_renamed(before, self, general, copies, root, root)
   copies
+}
+
+// Whether each copy of a shape is that shape, with the copies of its children. The copy of a solved
+// unknown is the copy of its solution.
+pub spec fn is_copy(before: [Node], nodes: [Node], copies: Map<TypeId, TypeId>) -> Bool {
+  every id, fresh in copies {
+    id < before.size and fresh < nodes.size and match before[id].head {
+      :unknown(_) => if before[id].children.is_empty() {
+        nodes[fresh].is_unsolved()
+      } else {
+        copies.get(before[id].children[0]) == fresh
+      }
+      :shape(_) => nodes[fresh].head == before[id].head
+        and nodes[fresh].children.size == before[id].children.size
+        and every index, child in before[id].children {
+          nodes[fresh].children[index] == (copies.get(child) else child)
+        }
+    }
+  }
 }
 
 spec fn has_own_unknowns(nodes: [Node], copies: Map<TypeId, TypeId>, general: Set<TypeId>) -> Bool {

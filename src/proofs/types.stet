@@ -110,3 +110,34 @@ proof fn new_node_avoids(
     }
   }
 }
+
+proof fn copy_is_renamed(
+  before: Types,
+  after: Types,
+  general: Set<TypeId>,
+  copies: Map<TypeId, TypeId>,
+  root: TypeId,
+  id: TypeId,
+) {
+  require before.nodes.is_prefix_of(after.nodes), is_copy(before.nodes, after.nodes, copies)
+  require every each in general {
+    each < before.nodes.size and before.nodes[each].is_unsolved()
+  }
+
+  require every each: TypeId {
+    copies.has(each) == (before.contains(root, each) and before.contains_any(each, general))
+  }
+
+  require id < before.nodes.size, before.contains(root, id)
+  claim after.tree(copies.get(id) else id) == renamed(before.tree(id), general, copies)
+  decreases before.heights.of[id]
+
+  contains_any_by_children(before, id, general)
+  prove every child in before.nodes[id].children {
+    before.contains(root, child)
+      and after.tree(copies.get(child) else child) == renamed(before.tree(child), general, copies)
+  } by {
+    contains_children(before, root, id, child)
+    copy_is_renamed(before, after, general, copies, root, child)
+  }
+}
