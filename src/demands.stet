@@ -76,6 +76,23 @@ pub fn gather(program: Program) -> List<Demand> {
 type Binding { name: Text, part: PartId, use_rule: Rule }
 
 type Gatherer { program: read Program, scope: List<Binding> = [], demands: List<Demand> = [] }
+  // A name is only in scope for as long as it should be, and no `let` in that scope makes the type
+  // of a parameter general, or of a name that's still being defined.
+  claim every method except [bind] {
+    if succeeds {
+      @scope == old @scope and (old @demands).is_prefix_of(@demands) and every binding in @scope {
+        binding.use_rule == :definition_use
+          or stays_fixed(binding.part, @demands, old @demands.size)
+      }
+    }
+  }
+
+// Whether each definition among the demands from `first` on leaves this name's unknowns alone.
+spec fn stays_fixed(name: PartId, demands: [Demand], first: Int) -> Bool {
+  every id, demand in demands {
+    if id >= first and demand.need is :general_except(fixed) { fixed.has(name) }
+  }
+}
 
 fn Gatherer.visit(edit self, part: PartId) {
   match @program.parts[part].form {
@@ -107,6 +124,19 @@ fn Gatherer.visit(edit self, part: PartId) {
 }
 
 fn Gatherer.use(edit self, part: PartId, name: Str) {
+  // Every use of a finished definition asks for a copy, and no use of another name does.
+  claim if (old @scope).last_where(each => each.name == name) is some(nearest) {
+    succeeds
+      and @demands.size == old @demands.size + 1
+      and @demands.last() is some(demand)
+      and demand.subject == part
+      and match demand.need {
+        :copy_of(copied) => copied == nearest.part and nearest.use_rule == :definition_use
+        :equal(:part(same)) => same == nearest.part and nearest.use_rule != :definition_use
+        else => false
+      }
+  }
+
   binding = @scope.last_where(each => each.name == name) else {
     pattern = signature(name)
       else fail Mistake { span: @span(part), message: "`{name}` isn't defined here." }
@@ -124,6 +154,10 @@ fn Gatherer.use(edit self, part: PartId, name: Str) {
 
 // Visits the body, and returns the function's type. With no parameters, that's the body's type.
 fn Gatherer.function(edit self, parameters: [PartId], body: PartId) -> Pattern {
+  claim if succeeds {
+    every parameter in parameters { stays_fixed(parameter, @demands, old @demands.size) }
+  }
+
   outer_size = @scope.size
   for parameter in parameters { @bind(parameter, :parameter_use) }
   @visit(body)

@@ -1,7 +1,7 @@
 // Solves a program's demands one step at a time, and keeps the record that explains a clash.
 import ./demands { Demand, DemandId, Pattern }
 import ./syntax { PartId }
-import ./types { TypeId, Types }
+import ./types { TypeId, Types, renamed }
 
 // A position in `Solver.worked`.
 pub type EquationId = Size
@@ -107,7 +107,51 @@ pub fn Solver.is_finished(self) -> Bool {
 pub fn Solver.step(edit self) -> Step {
   require not @is_finished()
 
+  // A definition is made general in just the unknowns that no name from around it has, and a use
+  // gets a copy with fresh unknowns in their place.
+  spec id = old @demands_begun
+  claim if (old @pending).is_empty() {
+    match @demands[id].need {
+      :equal(_) => true
+      :general_except(fixed) => @is_general_except(@demands[id].subject, fixed)
+      :copy_of(name) => @has_fresh_copy(old self, id, name)
+    }
+  }
+
+  // Nothing else changes which unknowns are general.
+  claim result is :generalized(_) or identical(@general, old @general)
+  claim every name: PartId {
+    if result is :generalized(demand) and name != @demands[demand].subject {
+      identical(@general.get(name), (old @general).get(name))
+    }
+  }
+
   if @pending.pop() is some(equation) { @work(equation) } else { @begin_demand() }
+}
+
+spec fn Solver.is_general_except(self, name: PartId, fixed: [PartId]) -> Bool {
+  @general.get(name) is some(general) and every id: TypeId {
+    general.has(id) == (@has_unknown(name, id) and not any part in fixed { @has_unknown(part, id) })
+  }
+}
+
+spec fn Solver.has_unknown(self, part: PartId, id: TypeId) -> Bool {
+  @graph.contains(part, id) and id < @graph.nodes.size and @graph.nodes[id].is_unsolved()
+}
+
+// Whether a use's equation has the definition's type on its right, but for a brand-new unknown in
+// place of each general one.
+spec fn Solver.has_fresh_copy(self, before: Solver, use: DemandId, name: PartId) -> Bool {
+  general = before.general.get(name) else return false
+  right = @right_sides.get(use) else return false
+  if general.is_empty() { return right == name }
+  any fresh: Map<TypeId, TypeId> {
+    @graph.tree(right) == renamed(before.graph.tree(name), general, fresh) and every id in general {
+      fresh.has(id)
+        and fresh[id] >= before.graph.nodes.size
+        and every other in general { other == id or fresh.get(other) != fresh[id] }
+    }
+  }
 }
 
 fn Solver.begin_demand(edit self) -> Step {
@@ -130,8 +174,16 @@ fn Solver.equation_of(self, demand: DemandId) -> Equation {
 
 // The unsolved unknowns in the types of these parts.
 pub fn Solver.unknowns_in(self, parts: [PartId]) -> Set<TypeId> {
+  claim every id: TypeId {
+    result.has(id) == any part in parts { @has_unknown(part, id) }
+  }
+
   var unknowns = Set<TypeId>()
-  for part in parts {
+  for at, part in parts {
+    invariant every id: TypeId {
+      unknowns.has(id) == any each in parts[..at] { @has_unknown(each, id) }
+    }
+
     unknowns.add_all(@graph.nodes_in(part).filter(id => @graph.nodes[id].is_unsolved()))
   }
 

@@ -108,6 +108,27 @@ test "several slips at once get the textbook's answer" (seed: u64) {
   check_answer(sample, sample.natural_source())
 }
 
+// If a general unknown turned up in a later equation, one use could change the type of another.
+fn check_general_unknowns(source: Str) {
+  program = syntax.parse(source)
+  var run = Solver.new(program.parts.size, demands.gather(program)), general = Set<TypeId>()
+  while not run.is_finished() {
+    match run.step() {
+      :generalized(id) => general.add_all(run.general[run.demands[id].subject])
+      :worked(id) => for side in Side.all {
+        expect not run.graph.nodes_in(run.worked[id].equation.side(side)).has_any(general)
+      }
+      :copied(..) => {}
+    }
+  }
+}
+
+test "no equation mentions an unknown once it's general" (seed: u64) {
+  var rng = random.new(seed)
+  for _ in 0..20 { check_general_unknowns(samples.sample(edit rng).source()) }
+  check_general_unknowns(exercises.with_slips(edit rng).natural_source())
+}
+
 test "slips often leave a type, and often fail in each way" {
   answers = exercises.with_one_slip().map(sample => verdict(sample.natural_source()))
   expect answers.count(answer => answer == "clash") > 200
