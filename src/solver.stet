@@ -1,4 +1,6 @@
 // Solves a program's demands one step at a time, and keeps the record that explains a clash.
+part proofs/solver
+
 import ./demands { Demand, DemandId, Pattern }
 import ./syntax { PartId }
 import ./types { TypeId, Types, renamed }
@@ -64,23 +66,57 @@ pub type Solver {
   // Shapes share their children, so without this the same two could be split exponentially often.
   split_pairs: Set<(TypeId, TypeId)> = Set(),
 }
-
-pub fn Solver.new(part_count: Size, demands: [Demand]) -> Solver {
-  var solver = Solver { demands }
-  for _ in 0..part_count {
-    _ = solver.graph.add_unknown()
-    solver.makers.push(none)
-  }
-
-  for id, demand in demands {
-    if demand.need is :equal(pattern) {
-      var blanks = Map<Char, TypeId>()
-      solver.right_sides[id] = build(edit solver.graph, pattern, edit blanks)
-      solver.makers.grow_to(solver.graph.nodes.size, id)
+  // An equation holds from the step that solves it, or finds it already true, and after every later
+  // one. So does one that was split, once all of its demand's equations are solved.
+  claim every worked in @worked {
+    if worked.outcome is :solved(..) | :already_true or @is_met(worked.equation.demand) {
+      @graph.is_same(worked.equation.left, worked.equation.right)
     }
   }
 
-  solver
+  claim every id, right in @right_sides {
+    id < @demands.size and if @is_met(id) { @graph.is_same(@demands[id].subject, right) }
+  }
+
+  // No demand's equation is passed over.
+  claim every id, demand in @demands {
+    @right_sides.has(id)
+      == (demand.need is :equal(_) or demand.need is :copy_of(_) and id < @demands_begun)
+  }
+
+  claim @is_in_order()
+  claim @has_clashed() or @rests_on_pending()
+
+// Whether solving has got past a demand.
+pub spec fn Solver.is_met(self, demand: DemandId) -> Bool {
+  demand + 1 < @demands_begun
+    or demand < @demands_begun and @pending.is_empty() and not @has_clashed()
+}
+
+pub spec fn Solver.has_clashed(self) -> Bool {
+  @worked.size > 0 and @worked[@worked.size - 1].outcome.is_clash()
+}
+
+pub fn Solver.new(part_count: Size, demands: [Demand]) -> Solver {
+  var graph = Types.new(), makers = List<DemandId?>(), right_sides = Map<DemandId, TypeId>()
+  for _ in 0..part_count {
+    _ = graph.add_unknown()
+    makers.push(none)
+  }
+
+  for id, demand in demands {
+    invariant every each: DemandId {
+      right_sides.has(each) == (each < id and demands[each].need is :equal(_))
+    }
+
+    if demand.need is :equal(pattern) {
+      var blanks = Map<Char, TypeId>()
+      right_sides[id] = build(edit graph, pattern, edit blanks)
+      makers.grow_to(graph.nodes.size, id)
+    }
+  }
+
+  Solver { demands, graph, makers, right_sides }
 }
 
 fn build(edit graph: Types, pattern: Pattern, edit blanks: Map<Char, TypeId>) -> TypeId {
@@ -101,11 +137,18 @@ pub fn Solver.clash(self) -> read Worked? {
 }
 
 pub fn Solver.is_finished(self) -> Bool {
+  claim result == (@has_clashed() or @pending.is_empty() and @demands_begun == @demands.size)
+  claim if result and not @has_clashed() {
+    every id in 0..@demands.size { @is_met(id) }
+  }
+
   @clash() is not none or @pending.is_empty() and @demands_begun == @demands.size
 }
 
 pub fn Solver.step(edit self) -> Step {
   require not @is_finished()
+  claim @demands == old @demands and (old @worked).is_prefix_of(@worked)
+  claim (old @graph).grows_into(@graph)
 
   // A definition is made general in just the unknowns that no name from around it has, and a use
   // gets a copy with fresh unknowns in their place.
@@ -119,14 +162,14 @@ pub fn Solver.step(edit self) -> Step {
   }
 
   // Nothing else changes which unknowns are general.
-  claim result is :generalized(_) or identical(@general, old @general)
   claim every name: PartId {
-    if result is :generalized(demand) and name != @demands[demand].subject {
-      identical(@general.get(name), (old @general).get(name))
-    }
+    (old @pending).is_empty()
+        and @demands[id].need is :general_except(_)
+        and @demands[id].subject == name
+      or identical(@general.get(name), (old @general).get(name))
   }
 
-  if @pending.pop() is some(equation) { @work(equation) } else { @begin_demand() }
+  if @pending.is_empty() { @begin_demand() } else { @work() }
 }
 
 spec fn Solver.is_general_except(self, name: PartId, fixed: [PartId]) -> Bool {
@@ -155,21 +198,37 @@ spec fn Solver.has_fresh_copy(self, before: Solver, use: DemandId, name: PartId)
 }
 
 fn Solver.begin_demand(edit self) -> Step {
+  proved require @pending.is_empty() and not @has_clashed() and @demands_begun < @demands.size
+
   id = @demands_begun
-  @demands_begun += 1
   match @demands[id].need {
-    :equal(_) => @work(@equation_of(id))
-    :copy_of(name) => @use_definition(id, name)
+    :equal(_) => {
+      @begin_equation(@right_sides[id])
+      @work()
+    }
+    :copy_of(name) if @general[name].is_empty() => {
+      @begin_equation(name)
+      @work()
+    }
+    :copy_of(name) => @copy_definition(name)
     :general_except(fixed) => {
       @general[@demands[id].subject] =
         @unknowns_in([@demands[id].subject]).difference(@unknowns_in(fixed))
+      @demands_begun += 1
       :generalized(id)
     }
   }
 }
 
-fn Solver.equation_of(self, demand: DemandId) -> Equation {
-  Equation { demand, left: @demands[demand].subject, right: @right_sides[demand] }
+// Begins the next demand, whose equation has this on its right.
+fn Solver.begin_equation(edit self, right: TypeId) {
+  proved require @pending.is_empty() and not @has_clashed() and @demands_begun < @demands.size
+  proved require @demands[@demands_begun].need is not :general_except(_)
+
+  demand = @demands_begun
+  @right_sides[demand] = right
+  @pending.push(Equation { demand, left: @demands[demand].subject, right })
+  @demands_begun += 1
 }
 
 // The unsolved unknowns in the types of these parts.
@@ -190,62 +249,86 @@ pub fn Solver.unknowns_in(self, parts: [PartId]) -> Set<TypeId> {
   unknowns
 }
 
-fn Solver.use_definition(edit self, demand: DemandId, name: PartId) -> Step {
-  if @general[name].is_empty() {
-    @right_sides[demand] = name
-    return @work(@equation_of(demand))
-  }
+// Begins the next demand, which is a use of a definition that has general unknowns.
+fn Solver.copy_definition(edit self, name: PartId) -> Step {
+  proved require @pending.is_empty() and not @has_clashed() and @demands_begun < @demands.size
+  proved require @demands[@demands_begun].need == :copy_of(name)
 
+  spec before = self
+  demand = @demands_begun
   copies = @graph.fresh_copy(name, @general[name])
+  proof types.all_stay_same(before.graph, @graph)
   @makers.grow_to(@graph.nodes.size, demand)
   @right_sides[demand] = copies[name]
-  @pending.push(@equation_of(demand))
+  @pending.push(Equation { demand, left: @demands[demand].subject, right: copies[name] })
+  @demands_begun += 1
   :copied(demand, @general[name].map(unknown => (unknown, copies[unknown])))
 }
 
-fn Solver.work(edit self, equation: Equation) -> Step {
-  outcome = @unify(equation)
+// Works the next pending equation.
+fn Solver.work(edit self) -> Step {
+  proved require not @has_clashed()
+
+  spec before = self
+  equation = @pending.pop() else panic("there's an equation to work")
+  (left, right) = (@graph.resolve(equation.left), @graph.resolve(equation.right))
+  var outcome = unify(edit @graph, left, right)
+
+  // An equation's children are all worked before the next one, so an earlier split is complete.
+  if outcome is :split and not @split_pairs.add((left, right)) {
+    proof earlier_split_is_complete(before, left, right)
+    outcome = :already_true
+  }
+
+  if outcome is :split {
+    for index in reverse 0..@graph.nodes[left].children.size {
+      @pending.push(Equation {
+        demand: equation.demand,
+        left: @graph.nodes[left].children[index],
+        right: @graph.nodes[right].children[index],
+        parent: Parent { equation: @worked.size, index },
+        depth: equation.depth + 1,
+      })
+    }
+  }
+
   @worked.push(Worked { equation, outcome })
+  proof {
+    types.all_stay_same(before.graph, @graph)
+    prove before.graph.is_same(equation.left, left) and before.graph.is_same(equation.right, right)
+    if outcome is :split {
+      prove are_children(@graph, left, right, @pending, before.pending.size - 1)
+      new_split_awaits(@graph, equation, @pending, before.pending.size - 1)
+    } else if not outcome.is_clash() {
+      prove @graph.is_same(equation.left, equation.right)
+    }
+
+    if not outcome.is_clash() { keeps_the_rest(before, @graph, @pending) }
+  }
+
   :worked(@worked.size - 1)
 }
 
-fn Solver.unify(edit self, equation: Equation) -> Outcome {
-  left = @graph.resolve(equation.left)
-  right = @graph.resolve(equation.right)
+// Compares the two sides of an equation, and solves one if it's an unknown.
+fn unify(edit graph: Types, left: TypeId, right: TypeId) -> Outcome {
+  proved require left < graph.nodes.size and graph.root(left) == left
+  proved require right < graph.nodes.size and graph.root(right) == right
+  claim (old graph).grows_into(graph)
+  claim result is :solved(..) or identical(graph, old graph)
+  claim if result is :solved(..) | :already_true { graph.is_same(left, right) }
+  claim if result is :split { have_one_shape(graph, left, right) }
+
   if left == right { return :already_true }
-
-  match (@graph.nodes[left].head, @graph.nodes[right].head) {
+  match (graph.nodes[left].head, graph.nodes[right].head) {
     // The older unknown stays, so that a parameter's is still there when its uses are solved.
-    (:unknown(_), :unknown(_)) if left < right => @solve(:right, right, left)
-    (:unknown(_), _) => @solve(:left, left, right)
-    (_, :unknown(_)) => @solve(:right, right, left)
-    (:shape(one), :shape(other)) => if one == other {
-      @split(equation, left, right)
-    } else {
-      :different_shapes
-    }
+    (:unknown(_), :unknown(_)) if left < right => solve(edit graph, :right, right, left)
+    (:unknown(_), _) => solve(edit graph, :left, left, right)
+    (_, :unknown(_)) => solve(edit graph, :right, right, left)
+    (:shape(one), :shape(other)) if one != other => :different_shapes
+    (:shape(kind), :shape(_)) => if kind.child_count == 0 { :already_true } else { :split }
   }
 }
 
-fn Solver.solve(edit self, side: Side, unknown: TypeId, solution: TypeId) -> Outcome {
-  if @graph.solve(unknown, solution) { :solved(side, unknown) } else { :contains_itself(side) }
-}
-
-fn Solver.split(edit self, equation: Equation, left: TypeId, right: TypeId) -> Outcome {
-  // An equation's children are all worked before the next one, so an earlier split is complete.
-  if @graph.nodes[left].children.is_empty() or not @split_pairs.add((left, right)) {
-    return :already_true
-  }
-
-  for index in reverse 0..@graph.nodes[left].children.size {
-    @pending.push(Equation {
-      demand: equation.demand,
-      left: @graph.nodes[left].children[index],
-      right: @graph.nodes[right].children[index],
-      parent: Parent { equation: @worked.size, index },
-      depth: equation.depth + 1,
-    })
-  }
-
-  :split
+fn solve(edit graph: Types, side: Side, unknown: TypeId, solution: TypeId) -> Outcome {
+  if graph.solve(unknown, solution) { :solved(side, unknown) } else { :contains_itself(side) }
 }

@@ -74,6 +74,45 @@ pub spec fn Types.tree(self, id: TypeId) -> Tree {
   )
 }
 
+// Whether two types are the same, when they're written out in full.
+pub spec fn Types.is_same(self, one: TypeId, other: TypeId) -> Bool {
+  one < @nodes.size and other < @nodes.size and @tree(one) == @tree(other)
+}
+
+// The shape or the unsolved unknown that `id` stands for.
+pub spec fn Types.root(self, id: TypeId) -> TypeId {
+  claim if id < @nodes.size {
+    result < @nodes.size
+      and (@nodes[result].head is :shape(_) or @nodes[result].is_unsolved())
+      and @tree(result) == @tree(id)
+      and @contains(id, result)
+      and @height(result) <= @height(id)
+  }
+
+  decreases if id < @nodes.size { @heights.of[id] } else { 0 }
+
+  if id < @nodes.size and @nodes[id].head is :unknown(_) and @nodes[id].children.size > 0 {
+    @root(@nodes[id].children[0])
+  } else {
+    id
+  }
+}
+
+// This is what a recursion over a type counts down.
+pub spec fn Types.height(self, id: TypeId) -> Int {
+  claim result >= 0
+
+  if id < @nodes.size { @heights.of[id] } else { 0 }
+}
+
+// Whether `later` is this graph with perhaps more nodes, and more of its unknowns solved.
+pub spec fn Types.grows_into(self, later: Types) -> Bool {
+  @nodes.size <= later.nodes.size and every id, node in @nodes {
+    later.nodes[id].head == node.head
+      and (node.is_unsolved() or later.nodes[id].children == node.children)
+  }
+}
+
 // The same tree, with other unknowns in place of the general ones.
 pub spec fn renamed(tree: Tree, general: Set<TypeId>, fresh: Map<TypeId, TypeId>) -> Tree {
   match tree {
@@ -124,8 +163,15 @@ fn Types.add(edit self, take node: Node) -> TypeId {
 
 // Follows solved unknowns to the shape or the unsolved unknown that `id` stands for.
 pub fn Types.resolve(self, id: TypeId) -> TypeId {
+  claim id < @nodes.size and result == @root(id)
+
   var found = id
-  while @nodes[found] is Node { head: :unknown(_), children: [solution] } { found = solution }
+  while @nodes[found] is Node { head: :unknown(_), children: [solution] } {
+    invariant @root(found) == @root(id) and (found == id or id < @nodes.size)
+
+    found = solution
+  }
+
   found
 }
 
@@ -175,6 +221,8 @@ pub fn Types.solve(edit self, unknown: TypeId, solution: TypeId) -> Bool {
     } else {
       old @nodes
     }
+
+  claim result or identical(self, old self)
 
   inside = @nodes_in(solution)
   if inside.has(unknown) { return false }

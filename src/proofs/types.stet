@@ -141,3 +141,63 @@ proof fn copy_is_renamed(
     copy_is_renamed(before, after, general, copies, root, child)
   }
 }
+
+pub proof fn contains_is_transitive(types: Types, outer: TypeId, middle: TypeId, inner: TypeId) {
+  require types.contains(outer, middle), types.contains(middle, inner)
+  claim types.contains(outer, inner)
+  decreases types.height(outer)
+
+  prove every child in types.nodes[outer].children {
+    if types.contains(child, middle) { types.contains(child, inner) }
+  } by {
+    contains_is_transitive(types, child, middle, inner)
+  }
+}
+
+pub proof fn still_contains(before: Types, after: Types, outer: TypeId, inner: TypeId) {
+  require before.grows_into(after), before.contains(outer, inner)
+  claim after.contains(outer, inner)
+  decreases before.height(outer)
+
+  prove every child in before.nodes[outer].children {
+    if before.contains(child, inner) { after.contains(child, inner) }
+  } by {
+    still_contains(before, after, child, inner)
+  }
+}
+
+pub proof fn root_moves_on(before: Types, after: Types, id: TypeId) {
+  require before.grows_into(after), id < before.nodes.size
+  claim after.root(id) == after.root(before.root(id))
+  claim if before.nodes[before.root(id)].head is :shape(_) { after.root(id) == before.root(id) }
+  decreases before.height(id)
+
+  if before.nodes[id].head is :unknown(_) and before.nodes[id].children.size > 0 {
+    root_moves_on(before, after, before.nodes[id].children[0])
+  }
+}
+
+// Types that are the same stay so, whatever is solved later.
+pub proof fn stays_same(before: Types, after: Types, one: TypeId, other: TypeId) {
+  require before.grows_into(after), before.is_same(one, other)
+  claim after.is_same(one, other)
+  decreases before.height(one)
+
+  root_moves_on(before, after, one)
+  root_moves_on(before, after, other)
+  spec left = before.nodes[before.root(one)].children
+  spec right = before.nodes[before.root(other)].children
+  if left.size > 0 { stays_same(before, after, left[0], right[0]) }
+  if left.size > 1 { stays_same(before, after, left[1], right[1]) }
+}
+
+pub proof fn all_stay_same(before: Types, after: Types) {
+  require before.grows_into(after)
+  claim every one: TypeId {
+    every other: TypeId {
+      if before.is_same(one, other) { after.is_same(one, other) }
+    }
+  } by {
+    stays_same(before, after, one, other)
+  }
+}
