@@ -3,6 +3,8 @@
 // The two chains start at one part and lead to one unknown, so together they make a loop: down the
 // chain of the shallower type, and back up the other. Each link on the way may put levels around
 // the unknown or take some off. The levels that are left over make the one type deeper.
+part proofs/blame
+
 import ./chains { Descent, Link }
 import ./demands { Demand }
 import ./source { Span }
@@ -11,17 +13,43 @@ import ./syntax { PartId }
 // Returns the pieces of source that make the deep chain's type deeper than the shallow one's,
 // starting with the nearest to the clash.
 pub fn wrappers(demands: [Demand], shallow: [Link], deep: [Link]) -> List<Span> {
+  require is_linked(demands, shallow), is_linked(demands, deep)
+  require shallow[shallow.size - 1].demand is not none or end_together(shallow, deep)
+  claim never panics
+  claim terminates
+
+  // Something is always blamed, and only what a link cites.
+  claim result.is_empty() == (depth(shallow[0]) >= depth(deep[0]))
+  claim every piece in result {
+    cites(demands, shallow, piece) or cites(demands, deep, piece)
+  }
+
   // The chains can end at two places in one use's type, as in `head`'s, so this closes the loop.
-  closed = shallow + [deep[deep.size - 1]]
+  closed = if end_together(shallow, deep) { copy shallow } else { shallow + [deep[deep.size - 1]] }
   var down = closed[..], up = deep, blamed = Set<Span>()
 
   // If the chains meet early and still differ in depth, the rest of them is another loop.
   while depth(down[0]) < depth(up[0]) {
+    invariant is_linked(demands, down) and is_linked(demands, up) and end_together(down, up)
+    invariant every link in down { shallow.has(link) or deep.has(link) }
+    invariant every link in up { deep.has(link) }
+    invariant every piece in blamed {
+      cites(demands, shallow, piece) or cites(demands, deep, piece)
+    }
+
+    invariant blamed.size > 0 or down[0] == shallow[0] and up[0] == deep[0]
+    invariant blamed.size == 0 or depth(shallow[0]) < depth(deep[0])
+    decreases down.size + up.size
+
     (i, j) = first_meeting(down, up)
-    hops = hops_along(demands, down[..=i])
-      + hops_along(demands, up[..=j]).reversed().map(hop => Hop { ..hop, added: -hop.added })
+    hops = hops_around(demands, down, up, i, j)
     culprits = left_over(hops, depth(down[0]))
-    for hop in reverse hops {
+    spec earlier = blamed
+    for at, hop in reverse hops {
+      invariant every piece in blamed { earlier.has(piece) or culprits.has(piece) }
+      invariant blamed.size > 0
+        or every later in at..hops.size { not culprits.has(hops[later].piece) }
+
       if culprits.has(hop.piece) { blamed.add(hop.piece) }
     }
 
@@ -31,18 +59,54 @@ pub fn wrappers(demands: [Demand], shallow: [Link], deep: [Link]) -> List<Span> 
   blamed.keys()
 }
 
+// Whether a chain has a link, and a demand ties each to the next.
+fn is_linked(demands: [Demand], links: [Link]) -> Bool {
+  links.size > 0 and every index, link in links {
+    if link.demand is some(id) { id < demands.size } else { index == links.size - 1 }
+  }
+}
+
+fn end_together(one: [Link], other: [Link]) -> Bool {
+  one.size > 0 and other.size > 0 and one[one.size - 1].place == other[other.size - 1].place
+}
+
+pub spec fn cites(demands: [Demand], links: [Link], piece: Span) -> Bool {
+  any link in links {
+    link.demand is some(id) and id < demands.size and demands[id].source == piece
+  }
+}
+
 fn depth(link: Link) -> Size { link.place.position.size }
 
 // Finds the first links at which both chains have reached the same type, and the deep one has come
 // down more levels. That's a conflict already, even if they go on to different places inside it,
 // as they do from `p` in `(fst p == snd p, p == (y, p))`.
 fn first_meeting(shallow: [Link], deep: [Link]) -> (Size, Size) {
+  proved require end_together(shallow, deep) and depth(shallow[0]) < depth(deep[0])
+  claim never panics
+  claim terminates
+  claim meet_at(shallow, deep, result.0, result.1)
+
   var visits = Map<PartId, List<Size>>()
-  for i, link in shallow { visits.get_or_insert(link.place.part, []).push(i) }
+  for i, link in shallow {
+    invariant every _, indexes in visits {
+      every index in indexes { index < i }
+    }
+
+    invariant i == 0
+      or visits.get(shallow[i - 1].place.part) is some(indexes) and indexes.has(i - 1)
+
+    visits.get_or_insert(link.place.part, []).push(i)
+  }
 
   (shallow_reach, deep_reach) = (reaches(shallow), reaches(deep))
   for j, link in deep {
-    for i in visits.get(link.place.part) else continue {
+    invariant j < deep.size
+
+    indexes = visits.get(link.place.part) else continue
+    for at, i in indexes {
+      invariant j < deep.size - 1 or not indexes[..at].has(shallow.size - 1)
+
       reach = max(shallow_reach[i], deep_reach[j])
       if shallow[i].place.position.first_items(reach) == link.place.position.first_items(reach)
           and depth(deep[0]) - depth(link) > depth(shallow[0]) - depth(shallow[i]) {
@@ -57,16 +121,35 @@ fn first_meeting(shallow: [Link], deep: [Link]) -> (Size, Size) {
 // For each link, how many of its outer levels the chain has depended on so far. It has only carried
 // the inner ones along.
 fn reaches(links: [Link]) -> List<Size> {
-  var earlier = links[0].place.position, carried = earlier.size
-  links.map(link => {
-    carried = min(carried, shared_levels(earlier, link.place.position))
-    earlier = link.place.position
-    Size(depth(link) - carried)
-  })
+  proved require links.size > 0
+  claim never panics
+  claim terminates
+  claim result.size == links.size
+  claim every index, reach in result {
+    reach <= depth(links[index]) and carries(links, index, depth(links[index]) - reach)
+  }
+
+  var found = List<Size>(), carried = depth(links[0])
+  for index, link in links {
+    invariant found.size == index and carried >= 0 and carries(links, index - 1, carried)
+    invariant every at, reach in found {
+      reach <= depth(links[at]) and carries(links, at, depth(links[at]) - reach)
+    }
+
+    earlier = links[max(0, index - 1)]
+    carried = min(carried, shared_levels(earlier.place.position, link.place.position))
+    found.push(depth(link) - carried)
+  }
+
+  found
 }
 
 // How many of their innermost levels are the same.
 fn shared_levels(one: [Descent], other: [Descent]) -> Size {
+  claim never panics
+  claim terminates
+  claim result <= min(one.size, other.size)
+
   var count = 0
   while count < min(one.size, other.size)
       and one[one.size - 1 - count] == other[other.size - 1 - count] {
@@ -80,8 +163,35 @@ fn shared_levels(one: [Descent], other: [Descent]) -> Size {
 // that inside the outermost `skipped` ones, as `wrap` adds a list from `?1 -> _` to `_ -> [?1]`.
 data Hop { piece: Span, added: Int, skipped: Size }
 
-fn hops_along(demands: [Demand], links: [Link]) -> List<Hop> {
-  List.filled_by(links.size - 1, index => {
+// The hops down one chain as far as link `i`, and back up the other from link `j`.
+fn hops_around(demands: [Demand], down: [Link], up: [Link], i: Size, j: Size) -> List<Hop> {
+  proved require is_linked(demands, down) and is_linked(demands, up) and meet_at(down, up, i, j)
+  claim never panics
+  claim terminates
+  claim can_go_around(result, depth(down[0]))
+  claim every hop in result {
+    cites(demands, down, hop.piece) or cites(demands, up, hop.piece)
+  }
+
+  hops = hops_along(demands, down, i)
+    + hops_along(demands, up, j).reversed().map(hop => Hop { ..hop, added: -hop.added })
+  prove every at in 0..i { is_hop(hops[at], down[at], down[at + 1], 1) }
+  prove every at in i..i + j { is_hop(hops[at], up[i + j - 1 - at], up[i + j - at], -1) }
+  proof loop_has_room(down, up, i, j, hops)
+  hops
+}
+
+// The first `count` hops of a chain.
+fn hops_along(demands: [Demand], links: [Link], count: Size) -> List<Hop> {
+  proved require is_linked(demands, links) and count < links.size
+  claim never panics
+  claim terminates
+  claim result.size == count
+  claim every index, hop in result {
+    is_hop(hop, links[index], links[index + 1], 1) and cites(demands, links, hop.piece)
+  }
+
+  List.filled_by(count, index => {
     (from, to) = (links[index].place.position, links[index + 1].place.position)
     Hop {
       piece: demands[links[index].demand else panic("a demand ties it to the next link")].source,
@@ -96,25 +206,62 @@ type Giver = piece(Span) | start(Size)
 
 // Goes around the loop from a type with `count` levels, and returns who gave it the extra ones.
 fn left_over(hops: [Hop], count: Size) -> Set<Span> {
+  proved require can_go_around(hops, count) and count <= 1 << 48
+  claim never panics
+  claim terminates
+  claim result.size > 0 and every piece in result { has_piece(hops, piece) }
+
   // The outermost level is last, since a type can be very deep and changes near the outside.
-  var levels = List.filled_by(count, index => Giver.start(index)).reversed()
+  var levels = List.filled_by(count, index => Giver.start(count - 1 - index))
   var taken = Map<Giver, List<Giver>>()
-  for hop in hops {
-    for _ in 0..hop.added { levels.insert(levels.size - hop.skipped, :piece(hop.piece)) }
-    for _ in hop.added..0 {
-      taken.get_or_insert(:piece(hop.piece), []).push(levels.remove(levels.size - 1 - hop.skipped))
+  proof starts_once(levels, count)
+  for at, hop in hops {
+    invariant levels.size == depth_after(hops, count, at)
+      and is_accounted(hops, count, levels, taken)
+    invariant every giver, _ in taken { giver is :piece(_) }
+
+    spec size = levels.size
+    prove depth_after(hops, count, at + 1) == size + hop.added and has_piece(hops, hop.piece)
+    for done in 0..max(0, hop.added) {
+      invariant levels.size == size + done and is_accounted(hops, count, levels, taken)
+
+      levels.insert(levels.size - hop.skipped, :piece(hop.piece))
+    }
+
+    for done in 0..max(0, -hop.added) {
+      invariant levels.size == size + max(0, hop.added) - done
+        and is_accounted(hops, count, levels, taken)
+      invariant every giver, _ in taken { giver is :piece(_) }
+
+      level = levels.remove(levels.size - 1 - hop.skipped)
+      taken.get_or_insert(:piece(hop.piece), []).push(level)
     }
   }
 
   // The loop ends in the part where it began, so the outer levels are the ones that it began with.
-  levels.reverse()
-  for index, giver in levels[..count] { taken[:start(index)] = [giver] }
+  for index in 0..count {
+    invariant levels.size + index > count and is_accounted(hops, count, levels, taken)
+    invariant are_replaced(taken, index)
+
+    taken[:start(index)] = [levels.pop() else panic("the loop ends with more levels")]
+  }
 
   // A piece that takes a level off and puts one on, as `::` can, only hands it on.
   var culprits = Set<Span>()
-  for extra in levels[count..] {
+  while levels.pop() is some(extra) {
+    invariant can_hand_on(hops, levels, taken) and (levels.size > 0 or culprits.size > 0)
+    invariant every piece in culprits { has_piece(hops, piece) }
+    decreases levels.size
+
     var giver = extra
-    while taken.get_or_insert(giver, []).pop() is some(earlier) { giver = earlier }
+    while taken.get_or_insert(giver, []).pop() is some(earlier) {
+      invariant can_hand_on(hops, levels + [giver], taken)
+      decreases taken.values().sum(givers => givers.size)
+
+      giver = earlier
+    }
+
+    prove times_held(levels + [giver], taken, giver) > 0
     :piece(piece) = giver else panic("a level from the start leads to the one that replaced it")
     culprits.add(piece)
   }
