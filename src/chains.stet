@@ -9,7 +9,7 @@ import ./demands { DemandId }
 import ./solver { Equation, EquationId, Side, Solver, Worked }
 import ./source { Span }
 import ./syntax { PartId }
-import ./types { Head, Kind, TypeId }
+import ./types { Head, Kind, TypeId, Types }
 
 // One level down in a type, such as from a function to its result.
 pub data Descent { kind: Kind, index: Size }
@@ -31,13 +31,16 @@ pub fn Chain.origin(self) -> read Link { @links[@links.size - 1] }
 pub fn explain(solver: Solver) -> [Chain; 2]? {
   Worked { equation, outcome } = try solver.clash()
   var tracer = Tracer { solver, toward_root: joins_toward_roots(solver) }
-  :contains_itself(side) = outcome
-    else return [tracer.chain_to_shape(equation, :left), tracer.chain_to_shape(equation, :right)]
+  position = position_of(solver, equation)
+  :contains_itself(side) = outcome else return [
+    tracer.chain_to_shape(equation, position, :left),
+    tracer.chain_to_shape(equation, position, :right),
+  ]
 
   unknown = solver.graph.resolve(equation.side(side))
   var both = [
-    tracer.chain_to_unknown(equation, :left, unknown),
-    tracer.chain_to_unknown(equation, :right, unknown),
+    tracer.chain_to_unknown(equation, position, :left, unknown),
+    tracer.chain_to_unknown(equation, position, :right, unknown),
   ]
 
   (bare, wrapped) = (Int(side), 1 - Int(side))
@@ -45,16 +48,16 @@ pub fn explain(solver: Solver) -> [Chain; 2]? {
   both
 }
 
-// A trail leads to a node, and all of its places have that node's type.
-type Stop = at(Place) | by(DemandId)
-type Trail = List<Stop>
+// A trail leads to a node, and all of its places have that node's type. Its last link cites the
+// demand that made the node, or none if it's a part's own unknown.
+type Trail = List<Link>
 
 type Tracer {
   solver: read Solver,
   // For each node but a root, the equation that joins it to the next node toward its root.
   toward_root: Map<TypeId, EquationId>,
-  // The trail across each of those equations, toward the root, once it has been worked out.
-  crossings: Map<EquationId, Trail> = Map(),
+  // The trail from each of those nodes across its equation, once it has been worked out.
+  crossings: Map<TypeId, Trail> = Map(),
 }
 
 fn joins_toward_roots(solver: Solver) -> Map<TypeId, EquationId> {
@@ -81,8 +84,24 @@ fn joins_toward_roots(solver: Solver) -> Map<TypeId, EquationId> {
   toward_root
 }
 
-fn Tracer.chain_to_shape(edit self, equation: Equation, side: Side) -> Chain {
-  var trail = @trail_to_side(equation, side)
+// Where an equation's sides are, inside those of its demand's own equation.
+fn position_of(solver: Solver, equation: Equation) -> List<Descent> {
+  var outer = equation, descents = List<Descent>()
+  while outer.parent is some(parent) {
+    outer = solver.worked[parent.equation].equation
+    descents.push(descent_in(solver.graph, solver.graph.resolve(outer.left), parent.index))
+  }
+
+  descents.reversed()
+}
+
+fn descent_in(graph: Types, shape: TypeId, index: Size) -> Descent {
+  :shape(kind) = graph.nodes[shape].head else panic("only a shape is split")
+  Descent { kind, index }
+}
+
+fn Tracer.chain_to_shape(edit self, equation: Equation, position: [Descent], side: Side) -> Chain {
+  var trail = @trail_to_side(equation, position, side)
   var shape = @follow_to_root(edit trail, equation.side(side))
 
   // A use only repeats a shape that something in the definition demanded.
@@ -90,39 +109,58 @@ fn Tracer.chain_to_shape(edit self, equation: Equation, side: Side) -> Chain {
     shape = @follow_to_root(edit trail, @enter_definition(edit trail, name))
   }
 
-  Chain { head: @solver.graph.nodes[shape].head, links: links_of(trail) }
+  Chain { head: @solver.graph.nodes[shape].head, links: without_detours(trail) }
 }
 
-fn Tracer.chain_to_unknown(edit self, equation: Equation, side: Side, unknown: TypeId) -> Chain {
+fn Tracer.chain_to_unknown(
+  edit self,
+  equation: Equation,
+  position: [Descent],
+  side: Side,
+  unknown: TypeId,
+) -> Chain {
   graph = @solver.graph
-  var holders = Set.of([unknown])
-  for id in graph.nodes_in(equation.side(side)) {
-    if graph.nodes[id].children.any(child => holders.has(child)) { holders.add(id) }
-  }
-
-  var trail = @trail_to_side(equation, side)
+  holders = holders_of(graph, unknown, equation.side(side))
+  var trail = @trail_to_side(equation, position, side)
   var root = @follow_to_root(edit trail, equation.side(side))
   while root != unknown {
     index = graph.nodes[root].children.find_where(child => holders.has(child))
       else panic("both sides hold the unknown")
-    root = @follow_to_root(edit trail, @descend(edit trail, root, index))
+    root = @follow_to_root(edit trail, @descend(edit trail, root, descent_in(graph, root, index)))
   }
 
-  Chain { head: graph.nodes[unknown].head, links: links_of(trail) }
+  Chain { head: graph.nodes[unknown].head, links: without_detours(trail) }
+}
+
+// The unknown, and the nodes of a type that contain it.
+fn holders_of(graph: Types, unknown: TypeId, whole: TypeId) -> Set<TypeId> {
+  var holders = Set.of([unknown])
+  for id in graph.nodes_in(whole) {
+    if graph.nodes[id].children.any(child => holders.has(child)) { holders.add(id) }
+  }
+
+  holders
 }
 
 // The trail from the subject of the equation's demand, through each split, to one of its sides.
-fn Tracer.trail_to_side(edit self, equation: Equation, side: Side) -> Trail {
-  var outermost = equation, indexes = List<Size>()
-  while outermost.parent is some(parent) {
-    indexes.push(parent.index)
-    outermost = @solver.worked[parent.equation].equation
+fn Tracer.trail_to_side(edit self, equation: Equation, position: [Descent], side: Side) -> Trail {
+  var start = @solver.demands[equation.demand].subject
+  var trail: Trail = [link_at(start)]
+  if side == :right {
+    start = @solver.right_sides[equation.demand]
+    @arrive(edit trail, equation.demand, start)
   }
 
-  var trail: Trail = [:at(Place { part: outermost.left })]
-  if side == :right { @arrive(edit trail, outermost.demand, outermost.right) }
-  _ = @follow_down(edit trail, outermost.side(side), indexes.reversed())
+  _ = @follow_down(edit trail, start, position)
   trail
+}
+
+// The trail from one side of an equation to the other.
+fn Tracer.crossing(edit self, equation: Equation, near: Side) -> Trail {
+  position = position_of(@solver, equation)
+  var trail = turned_around(@trail_to_side(equation, position, near))
+  join(edit trail, @trail_to_side(equation, position, near.other()))
+  without_detours(trail)
 }
 
 // These methods extend a trail that ends at a given node, and return the node where it then ends.
@@ -131,45 +169,34 @@ fn Tracer.follow_to_root(edit self, edit trail: Trail, start: TypeId) -> TypeId 
   var node = start
   while @toward_root.get(node) is some(id) {
     equation = @solver.worked[id].equation
-    (near, far) = if equation.left == node {
-      (Side.left, Side.right)
-    } else {
-      (Side.right, Side.left)
+    near: Side = if equation.left == node { :left } else { :right }
+    if not @crossings.has(node) {
+      crossing = @crossing(equation, near)
+      @crossings[node] = crossing
     }
 
-    if not @crossings.has(id) {
-      crossing =
-        without_detours(@trail_to_side(equation, near).reversed() + @trail_to_side(equation, far))
-      @crossings[id] = crossing
-    }
-
-    trail.extend(@crossings[id])
-    node = equation.side(far)
+    join(edit trail, @crossings[node])
+    node = equation.side(near.other())
   }
 
   node
 }
 
-fn Tracer.follow_down(edit self, edit trail: Trail, start: TypeId, indexes: [Size]) -> TypeId {
+fn Tracer.follow_down(edit self, edit trail: Trail, start: TypeId, position: [Descent]) -> TypeId {
   var node = start
-  for index in indexes {
-    node = @descend(edit trail, @follow_to_root(edit trail, node), index)
+  for descent in position {
+    node = @descend(edit trail, @follow_to_root(edit trail, node), descent)
   }
 
   node
 }
 
-fn Tracer.descend(edit self, edit trail: Trail, shape: TypeId, index: Size) -> TypeId {
-  :shape(kind) = @solver.graph.nodes[shape].head else panic("only a shape is split")
-  for edit stop in trail {
-    if edit stop is :at(place) { place.position.push(Descent { kind, index }) }
-  }
-
-  child = @solver.graph.nodes[shape].children[index]
+fn Tracer.descend(edit self, edit trail: Trail, shape: TypeId, descent: Descent) -> TypeId {
+  go_down(edit trail, descent)
+  child = @solver.graph.nodes[shape].children[descent.index]
   maker = @maker(shape)
   if @copied_name(shape) is some(name) and @solver.makers[child] != maker {
     // The copy shares this child with the definition, which is where its reasons are.
-    trail.push(:by(maker))
     return @enter_definition(edit trail, name)
   }
 
@@ -180,16 +207,15 @@ fn Tracer.descend(edit self, edit trail: Trail, shape: TypeId, index: Size) -> T
 // Goes from a node in a copy of the type of `name` to the same place in the original. A copy can
 // only be reached through its use, so that's the trail's last place.
 fn Tracer.enter_definition(edit self, edit trail: Trail, name: PartId) -> TypeId {
-  some(:at(use)) = trail.last_where(stop => stop is :at(_)) else panic("a trail starts at a place")
-  var inside: Trail = [:at(Place { part: name })]
-  node = @follow_down(edit inside, name, use.position.map(descent => descent.index))
+  var inside: Trail = [link_at(name)]
+  node = @follow_down(edit inside, name, trail[trail.size - 1].place.position)
   trail.append(inside)
   node
 }
 
 fn Tracer.arrive(self, edit trail: Trail, demand: DemandId, node: TypeId) {
-  if trail.last() != :by(demand) { trail.push(:by(demand)) }
-  if @solver.makers[node] is none { trail.push(:at(Place { part: node })) }
+  trail[trail.size - 1].demand = demand
+  if @solver.makers[node] is none { trail.push(link_at(node)) }
 }
 
 fn Tracer.maker(self, shape: TypeId) -> DemandId {
@@ -201,29 +227,39 @@ fn Tracer.copied_name(self, node: TypeId) -> PartId? {
   if @solver.demands[try @solver.makers[node]].need is :copy_of(name) { name } else { none }
 }
 
+fn link_at(part: PartId) -> Link { Link { place: Place { part }, demand: none } }
+
+fn go_down(edit trail: Trail, descent: Descent) {
+  for edit link in trail { link.place.position.push(descent) }
+}
+
+// Adds a trail that starts at the node where this one ends.
+fn join(edit trail: Trail, rest: [Link]) {
+  // A part's own unknown is a place, which both of them have.
+  if trail[trail.size - 1].demand is none { trail.truncate(trail.size - 1) }
+  trail.extend(rest)
+}
+
+fn turned_around(trail: [Link]) -> Trail {
+  List.filled_by(trail.size, index => {
+    at = trail.size - 1 - index
+    Link { place: trail[at].place, demand: if at > 0 { trail[at - 1].demand } else { none } }
+  })
+}
+
 // Drops whatever lies between two visits to the same place.
-fn without_detours(trail: Trail) -> Trail {
+fn without_detours(trail: [Link]) -> Trail {
   var kept = Trail(), indexes = Map<Place, Size>()
-  for stop in trail {
-    if stop is :at(place) {
-      if indexes.get(place) is some(index) and kept.get(index) == stop { kept.truncate(index) }
-      indexes[place] = kept.size
+  for link in trail {
+    if indexes.get(link.place) is some(index)
+        and index < kept.size
+        and kept[index].place == link.place {
+      kept.truncate(index)
     }
 
-    if kept.last() != stop { kept.push(stop) }
+    indexes[link.place] = kept.size
+    kept.push(link)
   }
 
   kept
-}
-
-fn links_of(trail: Trail) -> List<Link> {
-  var links = List<Link>()
-  for stop in without_detours(trail) {
-    match stop {
-      :at(place) => links.push(Link { place, demand: none })
-      :by(demand) => links[links.size - 1].demand = demand
-    }
-  }
-
-  links
 }

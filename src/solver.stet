@@ -22,6 +22,10 @@ pub data Equation {
 
 pub type Side = left | right
 
+pub fn Side.other(self) -> Side {
+  if self == :left { :right } else { :left }
+}
+
 pub fn Equation.side(self, side: Side) -> TypeId {
   match side {
     :left => @left
