@@ -1,5 +1,5 @@
 // Solves a program's demands one step at a time, and keeps the record that explains a clash.
-part proofs/solver
+part proofs/solver, proofs/record
 
 import ./demands { Demand, DemandId, Pattern }
 import ./syntax { PartId }
@@ -88,8 +88,37 @@ pub type Solver {
       == (demand.need is :equal(_) or demand.need is :copy_of(_) and id < @demands_begun)
   }
 
+  // A clash is real, and isn't just reported.
+  claim if @has_clashed() {
+    last = @worked[@worked.size - 1]
+    is_conflict(
+      @graph,
+      @graph.root(last.equation.left),
+      @graph.root(last.equation.right),
+      last.outcome,
+    )
+  }
+
+  // The record that explains a clash is true.
+  claim knows_makers(@graph, @makers, @demands, @right_sides)
+  claim every worked in @worked {
+    is_derived(@graph, @demands, @right_sides, @worked, worked.equation)
+  }
+  claim every equation in @pending {
+    is_derived(@graph, @demands, @right_sides, @worked, equation)
+  }
+  claim has_every_join(@graph, @worked)
+
+  // Nothing that has been worked or solved is ever taken back.
+  claim every method {
+    @demands == old @demands
+      and (old @worked).is_prefix_of(@worked)
+      and (old @graph).grows_into(@graph)
+  }
+
   claim @is_in_order()
-  claim @has_clashed() or @rests_on_pending()
+  claim @has_clashed()
+    or rest_on(@graph, @demands, @demands_begun, @right_sides, @worked, @split_pairs, @pending)
 
 // Whether solving has got past a demand.
 pub spec fn Solver.is_met(self, demand: DemandId) -> Bool {
@@ -101,9 +130,32 @@ pub spec fn Solver.has_clashed(self) -> Bool {
   @worked.size > 0 and @worked[@worked.size - 1].outcome.is_clash()
 }
 
+// Whether two roots can't be made the same, for the reason that the outcome gives.
+pub spec fn is_conflict(graph: Types, left: TypeId, right: TypeId, outcome: Outcome) -> Bool {
+  left < graph.nodes.size and right < graph.nodes.size and match outcome {
+    :different_shapes => graph.nodes[left].head is :shape(one)
+      and graph.nodes[right].head is :shape(other)
+      and one != other
+    :contains_itself(:left) =>
+      left != right and graph.nodes[left].is_unsolved() and graph.contains(right, left)
+    :contains_itself(:right) =>
+      left != right and graph.nodes[right].is_unsolved() and graph.contains(left, right)
+    else => false
+  }
+}
+
 pub fn Solver.new(part_count: Size, demands: [Demand]) -> Solver {
+  require every demand in demands {
+    demand.subject < part_count and if demand.need is :copy_of(name) { name < part_count }
+  }
+
+  claim result.demands == demands and result.demands_begun == 0 and result.worked.is_empty()
+
   var graph = Types.new(), makers = List<DemandId?>(), right_sides = Map<DemandId, TypeId>()
-  for _ in 0..part_count {
+  for part in 0..part_count {
+    invariant graph.nodes.size == part and makers.size == part
+    invariant every id in 0..part { makers[id] is none and graph.nodes[id].is_unsolved() }
+
     _ = graph.add_unknown()
     makers.push(none)
   }
@@ -113,23 +165,70 @@ pub fn Solver.new(part_count: Size, demands: [Demand]) -> Solver {
       right_sides.has(each) == (each < id and demands[each].need is :equal(_))
     }
 
+    invariant knows_makers(graph, makers, demands, right_sides)
+    invariant types.has_no_solved(graph.nodes, 0)
+
     if demand.need is :equal(pattern) {
+      spec (earlier, earlier_makers) = (graph, makers)
       var blanks = Map<Char, TypeId>()
-      right_sides[id] = build(edit graph, pattern, edit blanks)
-      makers.grow_to(graph.nodes.size, id)
+      right = build(edit graph, edit makers, id, pattern, edit blanks)
+      proof makers_survive(earlier, earlier_makers, graph, makers, demands, right_sides)
+      right_sides[id] = right
     }
   }
 
   Solver { demands, graph, makers, right_sides }
 }
 
-fn build(edit graph: Types, pattern: Pattern, edit blanks: Map<Char, TypeId>) -> TypeId {
+// Adds the nodes for a pattern, which are made by `demand`.
+fn build(
+  edit graph: Types,
+  edit makers: List<DemandId?>,
+  demand: DemandId,
+  pattern: Pattern,
+  edit blanks: Map<Char, TypeId>,
+) -> TypeId {
+  proved require makers.size == graph.nodes.size and are_blanks(graph, makers, demand, blanks)
+  claim adds_nodes(old graph, old makers, graph, makers, demand)
+    and are_blanks(graph, makers, demand, blanks)
+  claim spells(graph, makers, demand, result, pattern)
+
   match pattern {
-    :part(part) => part
-    :blank(letter) => blanks.get_or_insert_by(letter, () => graph.add_unknown())
+    :part(part) => if makers[part] is none { part } else { panic("a pattern names only parts") }
+    :blank(letter) => {
+      if blanks.get(letter) is some(unknown) { return unknown }
+      blanks[letter] = graph.add_unknown()
+      makers.push(demand)
+      blanks[letter]
+    }
     :shape(kind, patterns) => {
-      children = patterns.map(child => build(edit graph, child, edit blanks))
-      graph.add_shape(kind, children)  // allow(slow-guard): it checks at most two children.
+      spec (first, first_makers) = (graph, makers)
+      var children = List<TypeId>()
+      for at, child in patterns {
+        invariant adds_nodes(first, first_makers, graph, makers, demand)
+          and are_blanks(graph, makers, demand, blanks)
+        invariant children.size == at
+          and every index, node in children { spells(graph, makers, demand, node, patterns[index]) }
+
+        spec (earlier, earlier_makers) = (graph, makers)
+        built = build(edit graph, edit makers, demand, child, edit blanks)
+        proof all_still_spell(earlier, earlier_makers, graph, makers, demand, children, patterns)
+        children.push(built)
+      }
+
+      spec (last, last_makers) = (graph, makers)
+      shape = graph.add_shape(kind, children)  // allow(slow-guard): it checks at most two children.
+      makers.push(demand)
+      proof all_still_spell(
+        last,
+        last_makers,
+        graph,
+        makers,
+        demand,
+        graph.nodes[shape].children,
+        patterns,
+      )
+      shape
     }
   }
 }
@@ -151,29 +250,28 @@ pub fn Solver.is_finished(self) -> Bool {
 
 pub fn Solver.step(edit self) -> Step {
   require not @is_finished()
-  claim @demands == old @demands and (old @worked).is_prefix_of(@worked)
-  claim (old @graph).grows_into(@graph)
-
-  // A definition is made general in just the unknowns that no name from around it has, and a use
-  // gets a copy with fresh unknowns in their place.
-  spec id = old @demands_begun
   claim if (old @pending).is_empty() {
-    match @demands[id].need {
-      :equal(_) => true
-      :general_except(fixed) => @is_general_except(@demands[id].subject, fixed)
-      :copy_of(name) => @has_fresh_copy(old self, id, name)
-    }
-  }
-
-  // Nothing else changes which unknowns are general.
-  claim every name: PartId {
-    (old @pending).is_empty()
-        and @demands[id].need is :general_except(_)
-        and @demands[id].subject == name
-      or identical(@general.get(name), (old @general).get(name))
+    @generalizes_rightly(old self)
+  } else {
+    identical(@general, old @general)
   }
 
   if @pending.is_empty() { @begin_demand() } else { @work() }
+}
+
+// What beginning the next demand has to do. A definition is made general in just the unknowns that
+// no name from around it has, and a use gets a copy with fresh unknowns in their place. Nothing
+// else changes which unknowns are general.
+spec fn Solver.generalizes_rightly(self, before: Solver) -> Bool {
+  demand = before.demands.get(before.demands_begun) else return false
+  match demand.need {
+    :equal(_) => identical(@general, before.general)
+    :copy_of(name) =>
+      identical(@general, before.general) and @has_fresh_copy(before, before.demands_begun, name)
+    :general_except(fixed) => @is_general_except(demand.subject, fixed) and every name: PartId {
+      name == demand.subject or identical(@general.get(name), before.general.get(name))
+    }
+  }
 }
 
 spec fn Solver.is_general_except(self, name: PartId, fixed: [PartId]) -> Bool {
@@ -193,16 +291,28 @@ spec fn Solver.has_fresh_copy(self, before: Solver, use: DemandId, name: PartId)
   right = @right_sides.get(use) else return false
   if general.is_empty() { return right == name }
   any fresh: Map<TypeId, TypeId> {
-    @graph.tree(right) == renamed(before.graph.tree(name), general, fresh) and every id in general {
-      fresh.has(id)
-        and fresh[id] >= before.graph.nodes.size
-        and every other in general { other == id or fresh.get(other) != fresh[id] }
-    }
+    is_renaming(before.graph, @graph, name, right, general, fresh)
+  }
+}
+
+spec fn is_renaming(
+  before: Types,
+  after: Types,
+  original: TypeId,
+  its_copy: TypeId,
+  general: Set<TypeId>,
+  fresh: Map<TypeId, TypeId>,
+) -> Bool {
+  after.tree(its_copy) == renamed(before.tree(original), general, fresh) and every id in general {
+    fresh.has(id)
+      and fresh[id] >= before.nodes.size
+      and every other in general { other == id or fresh.get(other) != fresh[id] }
   }
 }
 
 fn Solver.begin_demand(edit self) -> Step {
   proved require @pending.is_empty() and not @has_clashed() and @demands_begun < @demands.size
+  claim @generalizes_rightly(old self)
 
   id = @demands_begun
   match @demands[id].need {
@@ -227,7 +337,14 @@ fn Solver.begin_demand(edit self) -> Step {
 // Begins the next demand, whose equation has this on its right.
 fn Solver.begin_equation(edit self, right: TypeId) {
   proved require @pending.is_empty() and not @has_clashed() and @demands_begun < @demands.size
-  proved require @demands[@demands_begun].need is not :general_except(_)
+  proved require match @demands[@demands_begun].need {
+    :equal(_) => @right_sides.get(@demands_begun) == right
+    :copy_of(name) => name == right
+    :general_except(_) => false
+  }
+
+  claim not @has_clashed() and identical(@general, old @general) and identical(@graph, old @graph)
+  claim @right_sides.get(old @demands_begun) == right
 
   demand = @demands_begun
   @right_sides[demand] = right
@@ -257,21 +374,34 @@ pub fn Solver.unknowns_in(self, parts: [PartId]) -> Set<TypeId> {
 fn Solver.copy_definition(edit self, name: PartId) -> Step {
   proved require @pending.is_empty() and not @has_clashed() and @demands_begun < @demands.size
   proved require @demands[@demands_begun].need == :copy_of(name)
+  proved require @general.get(name) is some(general) and not general.is_empty()
+  claim identical(@general, old @general) and @has_fresh_copy(old self, old @demands_begun, name)
 
   spec before = self
   demand = @demands_begun
   copies = @graph.fresh_copy(name, @general[name])
   proof types.all_stay_same(before.graph, @graph)
   @makers.grow_to(@graph.nodes.size, demand)
+  proof {
+    makers_survive(before.graph, before.makers, @graph, @makers, @demands, @right_sides)
+    copy_mirrors(before.graph, @graph, @makers, demand, copies, name)
+    roots_survive(before.graph, @graph)
+    joins_survive(before.graph, @graph, @worked)
+  }
+
   @right_sides[demand] = copies[name]
   @pending.push(Equation { demand, left: @demands[demand].subject, right: copies[name] })
   @demands_begun += 1
-  :copied(demand, @general[name].map(unknown => (unknown, copies[unknown])))
+  swaps = @general[name].map(unknown => (unknown, copies[unknown]))
+  prove every unknown in @general[name] { copies.has(unknown) }
+  prove is_renaming(before.graph, @graph, name, copies[name], @general[name], copies)
+  :copied(demand, swaps)
 }
 
 // Works the next pending equation.
 fn Solver.work(edit self) -> Step {
   proved require not @has_clashed()
+  claim identical(@general, old @general) and identical(@right_sides, old @right_sides)
 
   spec before = self
   equation = @pending.pop() else panic("there's an equation to work")
@@ -285,42 +415,48 @@ fn Solver.work(edit self) -> Step {
   }
 
   if outcome is :split {
-    for index in reverse 0..@graph.nodes[left].children.size {
-      @pending.push(Equation {
-        demand: equation.demand,
-        left: @graph.nodes[left].children[index],
-        right: @graph.nodes[right].children[index],
-        parent: Parent { equation: @worked.size, index },
-        depth: equation.depth + 1,
-      })
-    }
+    split(edit @pending, @graph, equation, @worked.size, left, right)
   }
 
   @worked.push(Worked { equation, outcome })
   proof {
-    types.all_stay_same(before.graph, @graph)
-    prove before.graph.is_same(equation.left, left) and before.graph.is_same(equation.right, right)
-    if outcome is :split {
-      prove are_children(@graph, left, right, @pending, before.pending.size - 1)
-      new_split_awaits(@graph, equation, @pending, before.pending.size - 1)
-    } else if not outcome.is_clash() {
-      prove @graph.is_same(equation.left, equation.right)
-    }
-
-    if not outcome.is_clash() { keeps_the_rest(before, @graph, @pending) }
+    equations_still_hold(before, @graph, @pending, @split_pairs, outcome)
+    record_is_still_true(before, @graph, @pending, @worked)
   }
 
   :worked(@worked.size - 1)
+}
+
+// Adds an equation for each pair of children of two shapes, which are the sides of equation `id`.
+fn split(
+  edit pending: List<Equation>,
+  graph: Types,
+  equation: Equation,
+  id: EquationId,
+  left: TypeId,
+  right: TypeId,
+) {
+  proved require have_one_shape(graph, left, right)
+  claim (old pending).is_prefix_of(pending)
+    and are_children(graph, left, right, pending, old pending.size)
+  claim have_parent(pending, old pending.size, equation.demand, id)
+
+  for index in reverse 0..graph.nodes[left].children.size {
+    pending.push(Equation {
+      demand: equation.demand,
+      left: graph.nodes[left].children[index],
+      right: graph.nodes[right].children[index],
+      parent: Parent { equation: id, index },
+      depth: equation.depth + 1,
+    })
+  }
 }
 
 // Compares the two sides of an equation, and solves one if it's an unknown.
 fn unify(edit graph: Types, left: TypeId, right: TypeId) -> Outcome {
   proved require left < graph.nodes.size and graph.root(left) == left
   proved require right < graph.nodes.size and graph.root(right) == right
-  claim (old graph).grows_into(graph)
-  claim result is :solved(..) or identical(graph, old graph)
-  claim if result is :solved(..) | :already_true { graph.is_same(left, right) }
-  claim if result is :split { have_one_shape(graph, left, right) }
+  claim is_outcome(old graph, graph, left, right, result)
 
   if left == right { return :already_true }
   match (graph.nodes[left].head, graph.nodes[right].head) {
@@ -330,6 +466,23 @@ fn unify(edit graph: Types, left: TypeId, right: TypeId) -> Outcome {
     (_, :unknown(_)) => solve(edit graph, :right, right, left)
     (:shape(one), :shape(other)) if one != other => :different_shapes
     (:shape(kind), :shape(_)) => if kind.child_count == 0 { :already_true } else { :split }
+  }
+}
+
+// What each outcome says of two roots, and of the graph.
+spec fn is_outcome(
+  before: Types,
+  after: Types,
+  left: TypeId,
+  right: TypeId,
+  outcome: Outcome,
+) -> Bool {
+  before.grows_into(after) and match outcome {
+    :solved(..) => after.is_same(left, right) and joins_just(before, after, left, right)
+    :already_true => identical(after, before) and after.is_same(left, right)
+    :split => identical(after, before) and have_one_shape(after, left, right)
+    :different_shapes | :contains_itself(_) =>
+      identical(after, before) and is_conflict(after, left, right, outcome)
   }
 }
 

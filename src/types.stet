@@ -245,7 +245,7 @@ pub fn Types.solve(edit self, unknown: TypeId, solution: TypeId) -> Bool {
 pub fn Types.fresh_copy(edit self, root: TypeId, general: Set<TypeId>) -> Map<TypeId, TypeId> {
   require root < @nodes.size
   require general.all(id => id < @nodes.size and @nodes[id].is_unsolved())
-  claim (old @nodes).is_prefix_of(@nodes)
+  claim (old @nodes).is_prefix_of(@nodes) and has_no_solved(@nodes, old @nodes.size)
 
   // Just the nodes that contain a general unknown are replaced, and by nodes that are new.
   claim every id: TypeId {
@@ -272,7 +272,7 @@ pub fn Types.fresh_copy(edit self, root: TypeId, general: Set<TypeId>) -> Map<Ty
   order = @nodes_in(root).keys()
   var copies = Map<TypeId, TypeId>()
   for at, id in order {
-    invariant before.nodes.is_prefix_of(@nodes)
+    invariant before.nodes.is_prefix_of(@nodes) and has_no_solved(@nodes, before.nodes.size)
     invariant every each: TypeId {
       copies.has(each) == (order[..at].has(each) and before.contains_any(each, general))
     }
@@ -343,4 +343,9 @@ spec fn has_own_unknowns(nodes: [Node], copies: Map<TypeId, TypeId>, general: Se
       }
     }
   }
+}
+
+// Whether no node from `first` on is a solved unknown.
+pub spec fn has_no_solved(nodes: [Node], first: Size) -> Bool {
+  every id in first..nodes.size { nodes[id].head is :shape(_) or nodes[id].is_unsolved() }
 }

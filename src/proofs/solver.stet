@@ -13,20 +13,26 @@ spec fn Solver.is_in_order(self) -> Bool {
 }
 
 // Whatever has been begun will hold once the pending equations do.
-spec fn Solver.rests_on_pending(self) -> Bool {
-  every worked in @worked {
-    follows(@graph, worked.equation.left, worked.equation.right, @pending, 0)
+spec fn rest_on(
+  graph: Types,
+  demands: [Demand],
+  begun: Size,
+  right_sides: Map<DemandId, TypeId>,
+  worked: [Worked],
+  split_pairs: Set<(TypeId, TypeId)>,
+  pending: [Equation],
+) -> Bool {
+  every each in worked {
+    follows(graph, each.equation.left, each.equation.right, pending, 0)
   }
-    and every id, right in @right_sides {
-      if id < @demands_begun and id < @demands.size {
-        follows(@graph, @demands[id].subject, right, @pending, 0)
-      }
+    and every id, right in right_sides {
+      if id < begun and id < demands.size { follows(graph, demands[id].subject, right, pending, 0) }
     }
-    and every pair in @split_pairs { awaits_only_its_own(@graph, pair.0, pair.1, @pending) }
+    and every pair in split_pairs { awaits_only_its_own(graph, pair.0, pair.1, pending) }
 }
 
 // Whether two nodes are shapes of one kind.
-spec fn have_one_shape(graph: Types, left: TypeId, right: TypeId) -> Bool {
+pub spec fn have_one_shape(graph: Types, left: TypeId, right: TypeId) -> Bool {
   left < graph.nodes.size
     and right < graph.nodes.size
     and graph.nodes[left].head is :shape(_)
@@ -324,4 +330,75 @@ proof fn new_split_awaits(graph: Types, equation: Equation, next: [Equation], fi
   prove every earlier in 0..=first { follows(graph, left, right, next, earlier) } by {
     follows_from_more(graph, left, right, next, first, earlier)
   }
+}
+
+// Whether the equations from `first` on come from splitting equation `id`, with its first child
+// last.
+spec fn have_parent(pending: [Equation], first: Int, demand: DemandId, id: Int) -> Bool {
+  every at, each in pending {
+    at < first
+      or each.demand == demand
+        and each.parent is some(parent)
+        and parent.equation == id
+        and parent.index == pending.size - 1 - at
+  }
+}
+
+// Whether this is the graph, and these are the pending equations, once the next one is worked.
+spec fn Solver.works_to(self, graph: Types, next: [Equation], outcome: Outcome) -> Bool {
+  last = @pending.size - 1
+  if @has_clashed() or last < 0 or next.size < last { return false }
+  (left, right) = (@graph.root(@pending[last].left), @graph.root(@pending[last].right))
+  is_outcome(@graph, graph, left, right, outcome)
+    and every at in 0..last { next[at] == @pending[at] }
+    and if outcome is :split {
+      are_children(graph, left, right, next, last)
+        and have_parent(next, last, @pending[last].demand, @worked.size)
+    } else {
+      next.size == last
+    }
+}
+
+proof fn equations_still_hold(
+  solver: Solver,
+  graph: Types,
+  next: [Equation],
+  split_pairs: Set<(TypeId, TypeId)>,
+  outcome: Outcome,
+) {
+  require solver.works_to(graph, next, outcome)
+
+  spec equation = solver.pending[solver.pending.size - 1]
+
+  require every pair in split_pairs {
+    solver.split_pairs.has(pair)
+      or outcome is :split
+        and pair.0 == solver.graph.root(equation.left)
+        and pair.1 == solver.graph.root(equation.right)
+  }
+
+  claim every one: TypeId {
+    every other: TypeId {
+      if solver.graph.is_same(one, other) { graph.is_same(one, other) }
+    }
+  }
+
+  claim if outcome is :solved(..) | :already_true { graph.is_same(equation.left, equation.right) }
+  claim outcome.is_clash() or follows(graph, equation.left, equation.right, next, 0)
+  claim outcome.is_clash()
+    or rest_on(
+      graph, solver.demands, solver.demands_begun, solver.right_sides, solver.worked, split_pairs,
+      next,
+    )
+
+  types.all_stay_same(solver.graph, graph)
+  prove solver.graph.is_same(equation.left, solver.graph.root(equation.left))
+  prove solver.graph.is_same(equation.right, solver.graph.root(equation.right))
+  if outcome is :split {
+    new_split_awaits(graph, equation, next, solver.pending.size - 1)
+  } else if not outcome.is_clash() {
+    prove graph.is_same(equation.left, equation.right)
+  }
+
+  if not outcome.is_clash() { keeps_the_rest(solver, graph, next) }
 }
