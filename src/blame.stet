@@ -13,8 +13,8 @@ import ./syntax { PartId }
 // Returns the pieces of source that make the deep chain's type deeper than the shallow one's,
 // starting with the nearest to the clash.
 pub fn wrappers(demands: [Demand], shallow: [Link], deep: [Link]) -> List<Span> {
-  require is_linked(demands, shallow), is_linked(demands, deep)
-  require shallow[shallow.size - 1].demand is not none or end_together(shallow, deep)
+  proved require is_linked(demands, shallow) and is_linked(demands, deep)
+  proved require shallow[shallow.size - 1].demand is not none or end_together(shallow, deep)
   claim never panics
   claim terminates
 

@@ -163,11 +163,13 @@ fn Types.add(edit self, take node: Node) -> TypeId {
 
 // Follows solved unknowns to the shape or the unsolved unknown that `id` stands for.
 pub fn Types.resolve(self, id: TypeId) -> TypeId {
-  claim id < @nodes.size and result == @root(id)
+  require id < @nodes.size
+  claim never panics
+  claim result == @root(id)
 
   var found = id
   while @nodes[found] is Node { head: :unknown(_), children: [solution] } {
-    invariant @root(found) == @root(id) and (found == id or id < @nodes.size)
+    invariant @root(found) == @root(id) and found < @nodes.size
 
     found = solution
   }
