@@ -1,6 +1,12 @@
 // What `explain` claims of the two chains of a clash.
 part of chains
 
+pub spec fn explains(solver: Solver, both: [Chain; 2]) -> Bool {
+  is_reasoned(solver, both[0])
+    and is_reasoned(solver, both[1])
+    and contradict(solver, both[0], both[1])
+}
+
 // Whether each link follows from the next by the equation that it cites, and the last one cites
 // what brought in the chain's type.
 pub spec fn is_reasoned(solver: Solver, chain: Chain) -> Bool {
@@ -164,4 +170,26 @@ pub spec fn ends_at(solver: Solver, links: [Link], node: TypeId) -> Bool {
   links.size > 0
     and is_place_of(solver, links[links.size - 1].place, node)
     and links[links.size - 1].demand == solver.makers[node]
+}
+
+// `ties` is only as good as its wording, so this checks it against what a student takes it to mean:
+// once the cited equation holds, the two places really have the same type.
+pub proof fn tied_places_have_one_type(solver: Solver, id: DemandId, one: Place, other: Place) {
+  require ties(solver, id, one, other), solver.is_met(id)
+  claim tree_at(solver.graph.tree(one.part), one.position)
+    == tree_at(solver.graph.tree(other.part), other.position)
+
+  spot_has_the_type(solver, id, one.position)
+  spot_has_the_type(solver, id, other.position)
+  if solver.demands[id].need == :copy_of(other.part) {
+    shared_spot_has_the_type(solver, id, other.part, one.position)
+  }
+}
+
+// The piece of a type at a position, if it has the shapes that lead there.
+pub spec fn tree_at(tree: Tree, position: [Descent]) -> Tree? {
+  last = position.last() else return tree
+  some(:shape(kind, first, second)) = tree_at(tree, position[..position.size - 1]) else return none
+  if kind != last.kind or last.index >= kind.child_count { return none }
+  if last.index == 0 { first } else { second }
 }

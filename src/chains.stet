@@ -14,7 +14,7 @@ import ./solver {
 }
 import ./source { Span }
 import ./syntax { PartId }
-import ./types { Head, Kind, TypeId, Types }
+import ./types { Head, Kind, Tree, TypeId, Types }
 
 // One level down in a type, such as from a function to its result.
 pub data Descent { kind: Kind, index: Size }
@@ -36,11 +36,7 @@ pub fn Chain.origin(self) -> read Link { @links[@links.size - 1] }
 pub fn explain(solver: Solver) -> [Chain; 2]? {
   claim never panics except ["deep recursion"]
   claim (result is not none) == solver.has_clashed()
-  claim if result is some(both) {
-    is_reasoned(solver, both[0])
-      and is_reasoned(solver, both[1])
-      and contradict(solver, both[0], both[1])
-  }
+  claim if result is some(both) { explains(solver, both) }
 
   Worked { equation, outcome } = try solver.clash()
   var tracer = Tracer { solver, toward_root: joins_toward_roots(solver) }

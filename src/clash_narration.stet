@@ -9,6 +9,29 @@ import ./source { Span }
 
 // Names and lights the source that demanded each type.
 pub fn of_clash(lesson: Lesson, both: [Chain; 2]) -> Caption {
+  proved require lesson.chains == both
+
+  // Of two shapes, each is lit at source whose own rule demands it.
+  claim every side in Side.all {
+    if both[Int(side)].head is :shape(kind) {
+      origin = both[Int(side)].origin()
+      result.lights.size == 2
+        and result.lights[Int(side)].role == :side(side)
+        and chains.demands_shape(lesson.solver, origin, kind)
+        and origin.demand is some(id)
+        and result.lights[Int(side)].span == lesson.solver.demands[id].source
+    }
+  }
+
+  // If a type would contain itself, the blamed pieces are lit, and then where its unknown comes
+  // from.
+  claim if both[0].head is :unknown(_) {
+    blamed = both[0].wrappers + both[1].wrappers
+    blamed.size > 0
+      and result.lights.size == blamed.size + 1
+      and every index, piece in blamed { result.lights[index].span == piece }
+  }
+
   [left, right] = both
   subject = quote(lesson.program, left.links[0].place.part)
   headline = "{subject} can't be both {finding(left, 0)} and {finding(right, 0)}"
@@ -43,6 +66,10 @@ pub fn of_clash(lesson: Lesson, both: [Chain; 2]) -> Caption {
 
 // Explains one link, and lights the source behind it.
 pub fn of_link(lesson: Lesson, side: Side, chain: Chain, index: Size) -> Caption {
+  claim if chain.links[index].demand is some(id) {
+    result.lights is [light] and light.span == lesson.solver.demands[id].source
+  }
+
   link = chain.links[index]
   headline = "Why is {quote(lesson.program, link.place.part)} : {finding(chain, index)}?"
   because = match link.demand {

@@ -21,6 +21,9 @@ pub type Lesson {
   // The left chain and the right one, if the latest step was a clash.
   pub readonly chains: [Chain; 2]? = none,
 }
+  // A clash always has its chains, and they're about this step's solver.
+  claim (@chains is not none) == @solver.has_clashed()
+  claim if @chains is some(both) { chains.explains(@solver, both) }
 
 // Fails with a Mistake if the program can't be read.
 pub fn Lesson.new(source: Str) -> Lesson {

@@ -361,3 +361,53 @@ proof fn ties_needs_a_demand(solver: Solver, id: DemandId, one: Place, other: Pl
   about ties(solver, id, one, other)
   claim if ties(solver, id, one, other) { id < solver.demands.size }
 }
+
+proof fn spot_has_the_type(solver: Solver, id: DemandId, position: [Descent]) {
+  require solver.right_sides.has(id)
+
+  spec spot = spot_at(solver, id, position)
+  claim tree_at(solver.graph.tree(solver.right_sides[id]), position)
+    == tree_at(solver.graph.tree(spot.node), spot.rest)
+
+  decreases position.size
+
+  if position.size > 0 {
+    spot_has_the_type(solver, id, position[..position.size - 1])
+    spec outer = spot_at(solver, id, position[..position.size - 1])
+    if not spot.rest.is_empty() { prove spot.rest[..spot.rest.size - 1] == outer.rest }
+  }
+}
+
+proof fn node_has_the_type(graph: Types, start: TypeId, position: [Descent]) {
+  require start < graph.nodes.size
+  claim if node_at(graph, start, position) is some(node) {
+    node < graph.nodes.size and tree_at(graph.tree(start), position) == graph.tree(node)
+  }
+
+  decreases position.size
+
+  if position.size > 0 {
+    node_has_the_type(graph, start, position[..position.size - 1])
+  }
+}
+
+proof fn shared_spot_has_the_type(solver: Solver, id: DemandId, name: PartId, position: [Descent]) {
+  require solver.right_sides.has(id),
+    id < solver.demands.size,
+    solver.demands[id].need == :copy_of(name)
+
+  spec spot = spot_at(solver, id, position)
+  claim is_made_by(solver.makers, spot.node, id)
+    or tree_at(solver.graph.tree(name), position)
+      == tree_at(solver.graph.tree(spot.node), spot.rest)
+
+  decreases position.size
+
+  if spot.rest.is_empty() {
+    written_as_demanded(solver, id, position)
+    node_has_the_type(solver.graph, name, position)
+  } else {
+    shared_spot_has_the_type(solver, id, name, position[..position.size - 1])
+    prove spot.rest[..spot.rest.size - 1] == spot_at(solver, id, position[..position.size - 1]).rest
+  }
+}
