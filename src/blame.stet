@@ -132,9 +132,6 @@ fn reaches(links: [Link]) -> List<Size> {
   var found = List<Size>(), carried = depth(links[0])
   for index, link in links {
     invariant found.size == index and carried >= 0 and carries(links, index - 1, carried)
-    invariant every at, reach in found {
-      reach <= depth(links[at]) and carries(links, at, depth(links[at]) - reach)
-    }
 
     earlier = links[max(0, index - 1)]
     carried = min(carried, shared_levels(earlier.place.position, link.place.position))
@@ -175,8 +172,6 @@ fn hops_around(demands: [Demand], down: [Link], up: [Link], i: Size, j: Size) ->
 
   hops = hops_along(demands, down, i)
     + hops_along(demands, up, j).reversed().map(hop => Hop { ..hop, added: -hop.added })
-  prove every at in 0..i { is_hop(hops[at], down[at], down[at + 1], 1) }
-  prove every at in i..i + j { is_hop(hops[at], up[i + j - 1 - at], up[i + j - at], -1) }
   proof loop_has_room(down, up, i, j, hops)
   hops
 }

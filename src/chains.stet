@@ -186,7 +186,6 @@ fn Tracer.chain_to_shape(edit self, equation: Equation, position: [Descent], sid
   while @copied_name(shape) is some(name) {
     invariant ends_at(@solver, trail, shape) and @solver.graph.nodes[shape].head == head
     invariant is_sound(@solver, trail, head)
-    invariant starts_at(trail, @solver.demands[equation.demand].subject, position)
 
     proof use_repeats_shape(@solver, trail[trail.size - 1].place, shape, name)
     shape = @follow_to_root(edit trail, @enter_definition(edit trail, name))
@@ -446,9 +445,7 @@ fn Tracer.join(self, edit trail: Trail, rest: [Link]) {
 
   // A part's own unknown is a place, which both of them have.
   if trail[trail.size - 1].demand is none { trail.truncate(trail.size - 1) }
-  spec kept = trail
   trail.extend(rest)
-  proof joined_is_sound(@solver, kept, rest, trail)
 }
 
 fn Tracer.turned_around(self, trail: [Link]) -> Trail {

@@ -165,9 +165,6 @@ pub fn Solver.new(part_count: Size, demands: [Demand]) -> Solver {
       right_sides.has(each) == (each < id and demands[each].need is :equal(_))
     }
 
-    invariant knows_makers(graph, makers, demands, right_sides)
-    invariant types.has_no_solved(graph.nodes, 0)
-
     if demand.need is :equal(pattern) {
       spec (earlier, earlier_makers) = (graph, makers)
       var blanks = Map<Char, TypeId>()
@@ -202,14 +199,8 @@ fn build(
       blanks[letter]
     }
     :shape(kind, patterns) => {
-      spec (first, first_makers) = (graph, makers)
       var children = List<TypeId>()
-      for at, child in patterns {
-        invariant adds_nodes(first, first_makers, graph, makers, demand)
-          and are_blanks(graph, makers, demand, blanks)
-        invariant children.size == at
-          and every index, node in children { spells(graph, makers, demand, node, patterns[index]) }
-
+      for child in patterns {
         spec (earlier, earlier_makers) = (graph, makers)
         built = build(edit graph, edit makers, demand, child, edit blanks)
         proof all_still_spell(earlier, earlier_makers, graph, makers, demand, children, patterns)

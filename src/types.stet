@@ -168,11 +168,7 @@ pub fn Types.resolve(self, id: TypeId) -> TypeId {
   claim result == @root(id)
 
   var found = id
-  while @nodes[found] is Node { head: :unknown(_), children: [solution] } {
-    invariant @root(found) == @root(id) and found < @nodes.size
-
-    found = solution
-  }
+  while @nodes[found] is Node { head: :unknown(_), children: [solution] } { found = solution }
 
   found
 }

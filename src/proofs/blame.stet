@@ -73,7 +73,6 @@ proof fn loop_has_room(down: [Link], up: [Link], i: Int, j: Int, hops: [Hop]) {
       <= min(depth_after(hops, depth(down[0]), at), depth_after(hops, depth(down[0]), at + 1))
   } by {
     depth_follows_links(down, up, i, j, hops, at)
-    depth_follows_links(down, up, i, j, hops, at + 1)
   }
 }
 

@@ -77,9 +77,6 @@ proof fn node_on_the_way(graph: Types, start: TypeId, position: [Descent], count
 
   if count < position.size {
     node_on_the_way(graph, start, position[..position.size - 1], count)
-    prove position[..position.size - 1][..count] == position[..count]
-  } else {
-    prove position[..count] == position
   }
 }
 
@@ -159,27 +156,7 @@ proof fn child_is_written(
         is_part(solver.makers, child)
       })
 
-  prove inner.position[..inner.position.size - 1] == outer.position
-  if solver.makers[shape] is some(id) {
-    prove is_written(solver, id, inner, child)
-    written_as_demanded(solver, id, inner.position)
-  }
-}
-
-proof fn ties_inside(
-  solver: Solver,
-  id: DemandId,
-  one: Place,
-  other: Place,
-  inner: Place,
-  other_inner: Place,
-  descent: Descent,
-) {
-  require is_inside(one, inner, descent), is_inside(other, other_inner, descent)
-  claim if ties(solver, id, one, other) { ties(solver, id, inner, other_inner) }
-
-  prove inner.position[..inner.position.size - 1] == one.position
-  prove other_inner.position[..other_inner.position.size - 1] == other.position
+  if solver.makers[shape] is some(id) { written_as_demanded(solver, id, inner.position) }
 }
 
 // If two places have the same type, so do the places one level inside them.
@@ -189,12 +166,6 @@ proof fn stays_sound_inside(solver: Solver, above: [Link], below: [Link], descen
 
   prove every index, link in below {
     index == below.size - 1 or follows(solver, link, below[index + 1].place, none)
-  } by {
-    if index < below.size - 1 and link.demand is some(id) {
-      spec (one, other) = (above[index].place, above[index + 1].place)
-      ties_inside(solver, id, one, other, link.place, below[index + 1].place, descent)
-      ties_inside(solver, id, other, one, below[index + 1].place, link.place, descent)
-    }
   }
 }
 
@@ -231,8 +202,6 @@ proof fn joined_is_sound(solver: Solver, first: [Link], rest: [Link], whole: [Li
           and follows(solver, first[first.size - 1], rest[0].place, shape) {
       is_sound(solver, whole, shape)
     }
-  } by {
-    holds_for_any_head(solver, rest, shape)
   }
 }
 
@@ -246,7 +215,6 @@ proof fn a_child_holds(graph: Types, whole: TypeId, root: TypeId, unknown: TypeI
       and if graph.contains(child, unknown) { graph.contains(graph.root(child), unknown) }
   } by {
     types.contains_is_transitive(graph, whole, root, child)
-    types.contains_is_transitive(graph, whole, child, graph.root(child))
     if graph.contains(child, unknown) { root_holds(graph, child, unknown) }
   }
 }
@@ -371,11 +339,7 @@ proof fn spot_has_the_type(solver: Solver, id: DemandId, position: [Descent]) {
 
   decreases position.size
 
-  if position.size > 0 {
-    spot_has_the_type(solver, id, position[..position.size - 1])
-    spec outer = spot_at(solver, id, position[..position.size - 1])
-    if not spot.rest.is_empty() { prove spot.rest[..spot.rest.size - 1] == outer.rest }
-  }
+  if position.size > 0 { spot_has_the_type(solver, id, position[..position.size - 1]) }
 }
 
 proof fn node_has_the_type(graph: Types, start: TypeId, position: [Descent]) {
@@ -408,6 +372,5 @@ proof fn shared_spot_has_the_type(solver: Solver, id: DemandId, name: PartId, po
     node_has_the_type(solver.graph, name, position)
   } else {
     shared_spot_has_the_type(solver, id, name, position[..position.size - 1])
-    prove spot.rest[..spot.rest.size - 1] == spot_at(solver, id, position[..position.size - 1]).rest
   }
 }

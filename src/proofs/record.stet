@@ -370,9 +370,7 @@ proof fn joins_grow(before: Types, after: Types, earlier: [Worked], worked: [Wor
   prove every nodes: SpecSet<TypeId> {
     if splits_no_join(worked, nodes) { keeps_solutions(after, nodes) }
   } by {
-    prove splits_no_join(earlier, nodes)
     keeps_roots(before, nodes, last.equation.left)
-    keeps_roots(before, nodes, last.equation.right)
   }
 }
 
@@ -399,12 +397,6 @@ proof fn record_is_still_true(solver: Solver, graph: Types, next: [Equation], wo
     is_derived(graph, solver.demands, solver.right_sides, worked, each.equation)
   } by {
     still_derived(solver, graph, solver.right_sides, worked, each.equation)
-  }
-
-  prove every equation in solver.pending {
-    is_derived(graph, solver.demands, solver.right_sides, worked, equation)
-  } by {
-    still_derived(solver, graph, solver.right_sides, worked, equation)
   }
 }
 

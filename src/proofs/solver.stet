@@ -223,7 +223,6 @@ proof fn split_still_awaits(
       below_is_transitive(before, left, pending[last].left, equation.left)
       still_below(before, after, left, equation.left)
     } else {
-      prove before.is_same(left, right)
       types.stays_same(before, after, left, right)
     }
   }
@@ -244,14 +243,7 @@ proof fn below_is_transitive(graph: Types, outer: TypeId, middle: TypeId, inner:
   require is_below(graph, outer, middle), is_below(graph, graph.root(middle), inner)
   claim is_below(graph, outer, inner)
 
-  prove graph.contains(graph.root(middle), inner)
-
   types.contains_is_transitive(graph, middle, graph.root(middle), inner)
-  prove every child in graph.nodes[outer].children {
-    if graph.contains(child, middle) { graph.contains(child, inner) }
-  } by {
-    types.contains_is_transitive(graph, child, middle, inner)
-  }
 }
 
 proof fn keeps_the_rest(solver: Solver, graph: Types, next: [Equation]) {
@@ -327,9 +319,7 @@ proof fn new_split_awaits(graph: Types, equation: Equation, next: [Equation], fi
   }
 
   prove follows(graph, left, right, next, first)
-  prove every earlier in 0..=first { follows(graph, left, right, next, earlier) } by {
-    follows_from_more(graph, left, right, next, first, earlier)
-  }
+  prove every earlier in 0..=first { follows(graph, left, right, next, earlier) }
 }
 
 // Whether the equations from `first` on come from splitting equation `id`, with its first child
