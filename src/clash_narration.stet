@@ -30,6 +30,10 @@ pub fn of_clash(lesson: Lesson, both: [Chain; 2]) -> Caption {
     blamed.size > 0
       and result.lights.size == blamed.size + 1
       and every index, piece in blamed { result.lights[index].span == piece }
+      and any chain in both {
+        chain.wrappers.is_empty()
+          and result.lights[blamed.size].span == source_of(lesson, chain.origin())
+      }
   }
 
   [left, right] = both

@@ -114,6 +114,7 @@ pub type Solver {
     @demands == old @demands
       and (old @worked).is_prefix_of(@worked)
       and (old @graph).grows_into(@graph)
+      and every id, right in old @right_sides { @right_sides.get(id) == right }
   }
 
   claim @is_in_order()
