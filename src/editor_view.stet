@@ -34,10 +34,17 @@ pub fn show(edit app: App) {
   if ui.is_pressed(:char('n'), mods: :ctrl) { app.load("") }
   if ui.is_pressed(:char('z'), mods: :ctrl) { _ = app.editor.undo() }
 
-  mistake = app.mistake()
+  var mistake: Mistake? = none
   ui.with_size((_, rows) => {
     ui.label(" Types Worked Out Live", style: panes.strong)
-    ui.panel("Program", height: :fill, padding: (1, 0), () => text_area(edit app.editor, mistake))
+    ui.panel("Program", height: :fill, padding: (1, 0), () => ui.with_size((columns, height) => {
+      ui.on_event(event => handle_event(edit app.editor, event, columns))
+
+      // This has to come after the key, since a mistake's span only fits the text it was found in.
+      mistake = app.mistake()
+      text_area(edit app.editor, mistake, columns, height)
+    }))
+
     status_line(app.editor.text(), mistake)
     if rows >= rows_for_language {
       ui.panel(
@@ -84,7 +91,7 @@ fn example_menu(edit app: App, chosen: Size) {
 
 // This stands in for `ui.text_input`, which loses its cursor and its undo steps whenever another
 // screen is shown.
-fn text_area(edit editor: tui.Editor, mistake: Mistake?) {
+fn text_area(edit editor: tui.Editor, mistake: Mistake?, columns: Size, rows: Size) {
   var marks = List<tui.StyledRange>()
   if mistake is some(Mistake { span, .. }) {
     marks.push(tui.StyledRange {
@@ -94,13 +101,10 @@ fn text_area(edit editor: tui.Editor, mistake: Mistake?) {
     })
   }
 
-  ui.with_size((columns, rows) => {
-    ui.on_event(event => handle_event(edit editor, event, columns))
-    ui.canvas((edit frame) => {
-      (lines, cursor) = editor.visible_rows(columns, rows, marks)
-      for row, line in lines { frame.put_row(0, row, line) }
-      frame.cursor = cursor
-    })
+  ui.canvas((edit frame) => {
+    (lines, cursor) = editor.visible_rows(columns, rows, marks)
+    for row, line in lines { frame.put_row(0, row, line) }
+    frame.cursor = cursor
   })
 }
 

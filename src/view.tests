@@ -169,6 +169,11 @@ test "a mistake is shown as it's typed, and keeps the lesson from starting" {
   expect screen.press("{undo}2").text().contains("Ready.")
 }
 
+test "a mistake at the end of the program can be deleted" {
+  var screen = Screen.new("1 +")
+  expect screen.press("\x7f").text().contains("Ready.") and screen.app.editor.text() == "1 "
+}
+
 test "an example replaces the program, which undo brings back" {
   var screen = Screen.new("")
   _ = screen.press("mine{open}x\x1b")
@@ -300,6 +305,44 @@ test "going back shows each step just as it was drawn the first time" (seed: u64
 test "going back draws the same in list recursions that have slips" {
   var rng = random.new(each(0..8))
   check_going_back(edit rng, exercises.with_slips(edit rng).natural_source())
+}
+
+const editor_keys = [
+  "x",
+  " ",
+  "(",
+  "é",
+  "1 +",
+  "\r",
+  "\t",
+  "\x7f",
+  "\x1b[3~",
+  "\x17",
+  "\x0b",
+  "\x15",
+  "\x0e",
+  up,
+  down,
+  left,
+  right,
+  end,
+  undo,
+  "{open}{down}\r",
+  "\x1b[200~[1,\r2]\x1b[201~",
+  "{run}{end}e",
+]
+
+test "whatever is typed in the editor, undo brings the program back" (
+  seed: u64,
+  columns: Extent,
+  rows: Extent,
+) {
+  var rng = random.new(seed)
+  program = samples.sample(edit rng).natural_source()
+  var screen = Screen.new(program, (columns, rows / 2))
+  for _ in 0..15 { _ = screen.press(editor_keys[rng.below(editor_keys.size)]) }
+  _ = screen.press(undo.repeat(60))
+  expect screen.app.editor.text() == program and not screen.session.has_quit()
 }
 
 test "any characters can be in a program's texts and comments" (text: Text) {

@@ -7,6 +7,7 @@ import extra/tui
 
 const run = "\x12"
 const clear = "\x0e"
+const backspace = "\x7f"
 const down = "\x1b[B"
 const end = "\x1b[F"
 
@@ -32,6 +33,11 @@ fn main() {
   terminal = Exec.stream(child, :input) else panic("it has no terminal")
   var screen = tui.Pane.new(80, 24, 0)
   wait_for(terminal, edit screen, "Program")
+  terminal.add("1 +".bytes)
+  wait_for(terminal, edit screen, "Expected a value")
+  terminal.add(backspace.bytes)
+  wait_for(terminal, edit screen, "Ready.")
+  terminal.add(clear.bytes)
   terminal.add("let id x = x in\r(id 1, id true){run}{end}".bytes)
   wait_for(terminal, edit screen, "The program's type is (Int, Bool)")
 
