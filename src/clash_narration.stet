@@ -32,7 +32,7 @@ pub fn of_clash(lesson: Lesson, both: [Chain; 2]) -> Caption {
       and every index, piece in blamed { result.lights[index].span == piece }
       and any chain in both {
         chain.wrappers.is_empty()
-          and result.lights[blamed.size].span == source_of(lesson, chain.origin())
+          and is_source_of(lesson, chain.origin(), result.lights[blamed.size].span)
       }
   }
 
@@ -65,6 +65,13 @@ pub fn of_clash(lesson: Lesson, both: [Chain; 2]) -> Caption {
       + "It comes from {cite(lesson, origin)}, and is put inside a larger type by {cited}.",
     lights: wrappers.map(span => Light { span, role: :side(wrapped) })
       + [Light { span: origin, role: :side(bare) }],
+  }
+}
+
+spec fn is_source_of(lesson: Lesson, link: Link, span: Span) -> Bool {
+  match link.demand {
+    some(id) => lesson.solver.demands.get(id) is some(demand) and demand.source == span
+    none => lesson.program.parts.get(link.place.part) is some(part) and part.span == span
   }
 }
 
