@@ -11,6 +11,7 @@ None.
 5. Going back to a step shows just what it showed the first time.
 6. Nothing that the teacher types loses her program or crashes the lecture.
 7. Every step or link about an equation lights the source that demands it.
+8. An equation that has been solved holds, and still holds after every later one.
 
 ## Other rules that a user would notice
 - No file is read or written. A program is typed or pasted.
@@ -25,6 +26,7 @@ None.
 - If a type would contain itself, both chains lead to where that unknown came from. The clash names and lights each piece that makes the one type deeper than the other, and each is one that a link cites.
 - A piece that gives both types a level alike isn't blamed, and nor is one that only hands a level on, as `tail` does in `x == tail [x]`.
 - If either of two levels could be the extra one, the inner one is blamed, as the second `[x]` is in `[x] == [[x]]`.
+- Only the conflict that the chains follow is blamed. If two slips conflict in one equation, mending the first shows the second. If several pieces demand the same level, just one is named, and it may be a correct line and not the slip.
 - A type of more than about 200 characters is cut short with `…`, and so is one of about 80 in a chain.
-- A program has no size limit. End pauses each time the types grow by 100,000 nodes, and goes on when it's pressed again.
+- A program has no size limit. End pauses each time the types grow by 100,000 nodes, and goes on when it's pressed again. The step's title says so only until the next move, and not when it's reached another way.
 - Nesting that overflows the stack, which takes more than 30,000 levels, is reported as a bug, and the key or paste is undone.

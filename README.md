@@ -48,26 +48,49 @@ Your program is printed when you quit, so you can paste it in next time.
 Types are written `Int`, `Bool`, `Text`, `[Int]`, `(Int, Bool)` and `Int -> Bool`, and an unknown is `?3`. In a chain, `_` is a piece of a type that the chain isn't about. Programs are only typed, and never run.
 
 ## What's proved
-- No type ever contains itself. Solving an unknown is refused exactly when its solution contains it, and changes nothing but that unknown.
-- Copying a type gives each of its general unknowns a brand-new unknown of its own, leaves none of the general ones in the copy, and doesn't change any existing type. Deciding which unknowns are general, making a copy for every use, and keeping the original's shape are only tested.
+The proofs start from the equations that the source demands. That the parser and the language's rules give the right equations, each with the right piece of source, is only tested.
+
+**No type ever contains itself.** Solving an unknown is refused exactly when its solution contains it, and changes nothing but that unknown.
+
+**Each use of a general definition gets fresh unknowns.**
+- A definition is made general in exactly the unsolved unknowns of its type that aren't in the type of a fixed name. Every parameter in scope is fixed, and so is any other name there that isn't marked as a finished definition.
+- Every use of a name with that mark gets the definition's type, with the same shape and a brand-new unknown of its own for each general one. No general unknown is left in the copy, and copying changes no existing type.
+- It's only tested that `let` and `let rec` mark their names at the right time, that no other name is fixed, and that no later equation reaches a general unknown.
+
+**A solved equation holds.**
+- Its two sides are the same type from the step that solves it, or says that it's already true, and they stay so after every later step. One that's split holds by the time that the next numbered equation begins.
+- If solving ends with no clash, every equation holds.
+- A clash is only reported between two different shapes, or an unknown and a larger type that contains it. That the answer is the most general type is only tested.
+
+**A clash points to the source that demanded its types.**
+- Every clash has two chains. They start at the part whose equation failed, and contradict each other about it.
+- Each link follows from the next by the equation that it cites, and a picked link's caption lights that equation's source.
+- If two shapes clash, each chain ends at source whose own rule demands its shape at just that place, and the caption lights those two pieces.
+- If a type would contain itself, both chains end where that unknown came from. At least one piece is blamed, each is one that a link cites, and the caption lights them. That they're the pieces which make the type deeper is only tested.
+- Tracing the chains and finding the blame never stop as a bug, unless the stack or memory runs out. Finding the blame always ends. That tracing ends is only tested.
+
+The proofs stop at the spans that a caption lights. Its words, and the drawing, are only tested.
 
 ## What's only tested
-- Made-up programs get the same type as from a separate, textbook version of the algorithm, and clash just when it finds no type.
-- In their clashes, each link follows from the equation that it cites, and each chain ends at source that demands its type.
-- When a type would contain itself, each piece that's blamed is one that a link cites. In programs that are built to have known culprits, just those are blamed.
-- In made-up programs, each step or link that's about an equation lights just the source that demands it.
-- Going back finds each step as it was.
-- The parser, the captions and the screen, including random keys in windows of random sizes.
+The programs are random ones, and fourteen list recursions with a student's slips in them, such as `head` for `tail` or missing parentheses. About a thousand programs that have one slip are all tried, and those with two or three are sampled.
+- They get the same type as from a separate, textbook version of the algorithm, and clash just when it finds no type.
+- The equations that a clash's chains cite, with the definitions that those use, are enough for a clash by themselves. If one slip makes a type contain itself, and the chains use no finished definition, they don't clash without the blamed pieces.
+- In programs that are built to have known culprits, just those are blamed.
+- On the screen, each step or link that's about an equation lights just the source that demands it.
+- Going back finds each step as it was, and draws it just as it did the first time, whichever keys lead there.
+- Deep programs are read the same with all their parentheses as with the fewest.
+- The captions and the screen, including random keys in the editor and the lesson, in windows of random sizes.
 
-Indexes and arithmetic are checked as the program runs. If a check fails, that key is undone and the lecture goes on.
+Outside the chains and the blame, indexes and arithmetic are checked as the program runs. So is that an equation names only the program's parts, and that a definition's general unknowns are still unsolved when it's copied. If a check fails, that key is undone and the lecture goes on.
 
 ## Where things are
 | In src/ | What it has |
 |-|-|
 | tokens, syntax, demands | Reading a program, and the equations that it demands |
-| types, proofs/types | The graph of types, with its claims and their proofs |
+| types | The graph of types |
 | solver, chains, blame | Solving the equations, explaining a clash, and finding what makes a type contain itself |
+| chain_rules, proofs/ | What's claimed of a clash's chains, and the lemmas behind each module's claims |
 | lesson, app | Stepping, and what the user is looking at |
 | notation, narration, clash_narration | Types and steps in words |
 | view, editor_view, lesson_view, panes | The screen and its keys |
-| samples.tests, textbook.tests | Made-up programs, and the model that they're checked against |
+| samples.tests, exercises.tests, textbook.tests | Random programs, list recursions with slips, and the model that they're checked against |
