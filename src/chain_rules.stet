@@ -50,8 +50,16 @@ pub spec fn contradict(solver: Solver, left: Chain, right: Chain) -> Bool {
         and graph.root(failed.right) < graph.nodes.size
         and right.head == graph.nodes[graph.root(failed.right)].head
     } else {
-      right.head == left.head and (wraps(solver, left, right) or wraps(solver, right, left))
+      (wraps(solver, left, right) and lead_to(solver, left, right, graph.root(failed.right)))
+        or (wraps(solver, right, left) and lead_to(solver, left, right, graph.root(failed.left)))
     }
+}
+
+pub spec fn lead_to(solver: Solver, left: Chain, right: Chain, unknown: TypeId) -> Bool {
+  ends_at(solver, left.links, unknown)
+    and ends_at(solver, right.links, unknown)
+    and left.head == solver.graph.nodes[unknown].head
+    and right.head == left.head
 }
 
 pub spec fn wraps(solver: Solver, deep: Chain, shallow: Chain) -> Bool {
