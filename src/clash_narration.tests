@@ -110,6 +110,19 @@ test "a piece that adds nothing to the difference isn't blamed" {
   check_blame(marked)
 }
 
+test "a function that demands the extra level is blamed, and not its argument or its call" {
+  marked = each(
+    "let first p = [fst p] in fun x -> x == «first» (x, 1)",
+    "let gives f a = f 1 == a in fun x -> «gives» x x",
+    """
+      let rec append xs ys = if empty xs then ys else head (head xs) :: append (tail xs) ys in
+      let rec rev xs = if empty xs then [] else «append» (rev (tail xs)) [head xs] in
+      rev
+      """,
+  )
+  check_blame(marked)
+}
+
 test "chains that meet and then part again blame the source of each extra level" {
   marked = each(
     "fun p -> if fst p == snd p then p else «(fst p, p)»",
