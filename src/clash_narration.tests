@@ -4,6 +4,7 @@ import ./exercises
 import ./samples
 import ./solver { Solver }
 import ./syntax { PartId }
+import ./types { Kind }
 
 fn at_clash(source: Str) -> (Lesson, [Chain; 2]) {
   var lesson = Lesson.new(source)
@@ -156,6 +157,34 @@ test "each piece that's blamed is one that a link cites" (seed: u64) {
   }
 }
 
+// The shapes that a piece's own equations have in them.
+fn shapes_demanded_by(solver: Solver, piece: Span) -> Set<Kind> {
+  var kinds = Set<Kind>()
+  for id, node in solver.graph.nodes {
+    if node.head is :shape(kind)
+        and solver.makers[id] is some(maker)
+        and solver.demands[maker].source == piece {
+      kinds.add(kind)
+    }
+  }
+
+  kinds
+}
+
+fn check_blamed_shapes(source: Str) {
+  (lesson, both, pieces) = self_containment(source) else return
+  [shallow, deep] = both.map(chain => chain.links[0].place.position).sorted_by(each => each.size)
+    else panic("there are two chains")
+  extra = Set.of(deep[shallow.size..].map(level => level.kind))
+  demanded = pieces.map(piece => shapes_demanded_by(lesson.solver, piece))
+  expect (source, demanded.all(kinds => kinds.has_any(extra))) == (source, true)
+  expect (source, extra.all(kind => demanded.any(kinds => kinds.has(kind)))) == (source, true)
+}
+
+test "the pieces that are blamed for a slip demand the shapes of the extra levels" {
+  for sample in exercises.with_one_slip() { check_blamed_shapes(sample.natural_source()) }
+}
+
 // The demands that the chains cite. A use stands for all the demands inside its definition too.
 fn relied_on(solver: Solver, both: [Chain; 2]) -> Set<DemandId> {
   var ids = Set.of((both[0].links + both[1].links).filter_map(link => link.demand))
@@ -245,24 +274,30 @@ const helpers = """
   """
 
 // The forms that add a level of one shape, those that keep it as deep as it was, and those that
-// just use it.
-data Forms { add: List<Text>, keep: List<Text>, use: List<Text> }
+// just use it. `wrap` and `unwrap` are plain ways to put the level on and to take it off.
+data Forms { add: List<Text>, keep: List<Text>, use: List<Text>, wrap: Text, unwrap: Text }
 
 const shapes: List<Forms> = [
   Forms {
     add: ["«[$]»", "($ «::» [])", "(«wrap» $)", "(apply «wrap» $)", "((fun a -> «[a]») $)"],
     keep: ["(tail $)", "(any :: $)", "(map id $)", "(if true then [] else $)"],
     use: ["empty $", "head $", "tail $", "$ == []", "map id $"],
+    wrap: "[$]",
+    unwrap: "(head $)",
   },
   Forms {
     add: ["«($, any)»", "«(any, $)»"],
     keep: ["(swap $)", "(if true then (any, any) else $)"],
     use: ["fst $", "snd $", "fst $ == snd $"],
+    wrap: "($, any)",
+    unwrap: "(fst $)",
   },
   Forms {
     add: ["«(fun a -> $)»", "(«always» $)"],
     keep: ["(if true then always any else $)"],
     use: ["$ any", "$ ($ any)"],
+    wrap: "(fun b -> $)",
+    unwrap: "($ any)",
   },
 ]
 
@@ -272,12 +307,32 @@ const keep_any_shape: List<Text> = [
 
 const around_both: List<Text> = ["$", "[$]", "(1, $)", "(wrap $)", "(fun a -> $)", "($ :: [])"]
 
+// A form in which a function of the program's own adds the level. It gives it in place of a level
+// of another shape, or else demands it of another argument.
+fn added_by_function(edit rng: random.Rng, forms: Forms) -> Text {
+  other = shapes[rng.below(shapes.size)]
+  if other != forms {
+    body = forms.wrap.replace("$", other.unwrap.replace("$", "a"))
+    return "(let f a = {body} in «f» {other.wrap})"
+  }
+
+  inside = forms.unwrap.replace("$", "r")
+  (parameters, arguments) = if rng.chance(0.5) { ("r a", "r $") } else { ("a r", "$ r") }
+  "(let f {parameters} = {inside} == a in (fun r -> if «f» {arguments} then r else r) any)"
+}
+
 // Compares `x` with something that has `x` inside it.
 fn self_containing(edit rng: random.Rng) -> Text {
   var deep: Text = "x", earlier: Text = "1"
   for _ in 0..rng.between(1, 3) {
     forms = shapes[rng.below(shapes.size)]
-    deep = samples.pick(edit rng, forms.add).replace("$", deep)
+    add = if rng.chance(0.3) {
+      added_by_function(edit rng, forms)
+    } else {
+      samples.pick(edit rng, forms.add)
+    }
+
+    deep = add.replace("$", deep)
     if rng.chance(0.5) { deep = samples.pick(edit rng, forms.keep).replace("$", deep) }
     if rng.chance(0.5) {
       deep = samples.pick(edit rng, keep_any_shape).replace("$", deep)
