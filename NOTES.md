@@ -24,7 +24,7 @@ None.
 - When two unknowns are equal, the one with the lower number stays.
 - A chain goes inside a general definition only for something that was demanded there. Otherwise it passes through the use's own copy.
 - If a type would contain itself, both chains lead to where that unknown came from. The clash names and lights each piece that makes the one type deeper than the other, and each is one that a link cites.
-- A piece that gives both types a level alike isn't blamed, and nor is one that only hands a level on, as `tail` does in `x == tail [x]`.
+- A piece that gives both types a level alike isn't blamed, and nor is one that only hands a level on, as `tail` does in `x == tail [x]`. A function that gives another shape than it took is blamed itself, and not its argument.
 - If either of two levels could be the extra one, the inner one is blamed, as the second `[x]` is in `[x] == [[x]]`.
 - Only the conflict that the chains follow is blamed. If two slips conflict in one equation, mending the first shows the second. If several pieces demand the same level, just one is named, and it may be a correct line and not the slip.
 - A type of more than about 200 characters is cut short with `…`, and so is one of about 80 in a chain.

@@ -9,6 +9,7 @@ import ./chains { Descent, Link }
 import ./demands { Demand }
 import ./source { Span }
 import ./syntax { PartId }
+import ./types { Kind }
 
 // Returns the pieces of source that make the deep chain's type deeper than the shallow one's,
 // starting with the nearest to the clash.
@@ -156,9 +157,25 @@ fn shared_levels(one: [Descent], other: [Descent]) -> Size {
   count
 }
 
-// From one link to the next, a piece adds levels, or takes them off if `added` is negative. It does
-// that inside the outermost `skipped` ones, as `wrap` adds a list from `?1 -> _` to `_ -> [?1]`.
-data Hop { piece: Span, added: Int, skipped: Size }
+// What a level is to the piece that takes it off or puts it on. An `arrow` is the one after that
+// many parameters of the piece's own, and any other level is known just by its shape.
+type Role = arrow(Size) | shape(Kind)
+
+fn roles_of(levels: [Descent]) -> List<Role> {
+  claim result.size == levels.size
+
+  last_arrow =
+    levels.find_where(level => level != Descent { kind: :function, index: 1 }) else levels.size
+  List.filled_by(levels.size, index => {
+    kind = levels[index].kind
+    if kind == :function and index <= last_arrow { Role.arrow(index) } else { Role.shape(kind) }
+  })
+}
+
+// From one link to the next, a piece takes some outer levels off and puts others on. From
+// `[?1] -> _` to `_ -> ?1`, `head` takes off an arrow and a list, and puts on an arrow. The
+// outermost level is first.
+data Hop { piece: Span, takes: List<Role>, gives: List<Role> }
 
 // The hops down one chain as far as link `i`, and back up the other from link `j`.
 fn hops_around(demands: [Demand], down: [Link], up: [Link], i: Size, j: Size) -> List<Hop> {
@@ -170,8 +187,9 @@ fn hops_around(demands: [Demand], down: [Link], up: [Link], i: Size, j: Size) ->
     cites(demands, down, hop.piece) or cites(demands, up, hop.piece)
   }
 
-  hops = hops_along(demands, down, i)
-    + hops_along(demands, up, j).reversed().map(hop => Hop { ..hop, added: -hop.added })
+  hops = hops_along(demands, down, i) + hops_along(demands, up, j)
+    .reversed()
+    .map(hop => Hop { ..hop, takes: hop.gives, gives: hop.takes })
   proof loop_has_room(down, up, i, j, hops)
   hops
 }
@@ -188,16 +206,17 @@ fn hops_along(demands: [Demand], links: [Link], count: Size) -> List<Hop> {
 
   List.filled_by(count, index => {
     (from, to) = (links[index].place.position, links[index + 1].place.position)
+    shared = shared_levels(from, to)
     Hop {
       piece: demands[links[index].demand else panic("a demand ties it to the next link")].source,
-      added: to.size - from.size,
-      skipped: min(from.size, to.size) - shared_levels(from, to),
+      takes: roles_of(from[..from.size - shared]),
+      gives: roles_of(to[..to.size - shared]),
     }
   })
 }
 
 // Where a level came from. Those that the loop starts with are counted from the outside.
-type Giver = piece(Span) | start(Size)
+type Giver = piece(Span, Role) | start(Size)
 
 // Goes around the loop from a type with `count` levels, and returns who gave it the extra ones.
 fn left_over(hops: [Hop], count: Size) -> Set<Span> {
@@ -213,23 +232,24 @@ fn left_over(hops: [Hop], count: Size) -> Set<Span> {
   for at, hop in hops {
     invariant levels.size == depth_after(hops, count, at)
       and is_accounted(hops, count, levels, taken)
-    invariant every giver, _ in taken { giver is :piece(_) }
+    invariant every giver, _ in taken { giver is :piece(..) }
 
     spec size = levels.size
-    prove depth_after(hops, count, at + 1) == size + hop.added and has_piece(hops, hop.piece)
-    for done in 0..max(0, hop.added) {
-      invariant levels.size == size + done and is_accounted(hops, count, levels, taken)
+    prove depth_after(hops, count, at + 1) == size - hop.takes.size + hop.gives.size
+      and has_piece(hops, hop.piece)
+    for done, role in hop.takes {
+      invariant levels.size == size - done and is_accounted(hops, count, levels, taken)
+      invariant every giver, _ in taken { giver is :piece(..) }
 
-      levels.insert(levels.size - hop.skipped, :piece(hop.piece))
+      level = levels.pop() else panic("a hop takes off only levels that are there")
+      taken.get_or_insert(:piece(hop.piece, role), []).push(level)
     }
 
-    for done in 0..max(0, -hop.added) {
-      invariant levels.size == size + max(0, hop.added) - done
+    for left, role in reverse hop.gives {
+      invariant levels.size == size - hop.takes.size + hop.gives.size - left
         and is_accounted(hops, count, levels, taken)
-      invariant every giver, _ in taken { giver is :piece(_) }
 
-      level = levels.remove(levels.size - 1 - hop.skipped)
-      taken.get_or_insert(:piece(hop.piece), []).push(level)
+      levels.push(:piece(hop.piece, role))
     }
   }
 
@@ -241,7 +261,7 @@ fn left_over(hops: [Hop], count: Size) -> Set<Span> {
     taken[:start(index)] = [levels.pop() else panic("the loop ends with more levels")]
   }
 
-  // A piece that takes a level off and puts one on, as `::` can, only hands it on.
+  // A piece that takes a level off and puts on one like it, as `::` can, only hands it on.
   var culprits = Set<Span>()
   while levels.pop() is some(extra) {
     invariant can_hand_on(hops, levels, taken) and (levels.size > 0 or culprits.size > 0)
@@ -257,7 +277,7 @@ fn left_over(hops: [Hop], count: Size) -> Set<Span> {
     }
 
     prove times_held(levels + [giver], taken, giver) > 0
-    :piece(piece) = giver else panic("a level from the start leads to the one that replaced it")
+    :piece(piece, _) = giver else panic("a level from the start leads to the one that replaced it")
     culprits.add(piece)
   }
 

@@ -18,24 +18,23 @@ spec fn meet_at(shallow: [Link], deep: [Link], i: Int, j: Int) -> Bool {
 
 // `direction` is 1 for a hop from `link` to `next`, and -1 for one back.
 spec fn is_hop(hop: Hop, link: Link, next: Link, direction: Int) -> Bool {
-  hop.added == (if direction > 0 { depth(next) - depth(link) } else { depth(link) - depth(next) })
-    and hop.skipped
-      == min(depth(link), depth(next)) - shared_levels(link.place.position, next.place.position)
+  shared = shared_levels(link.place.position, next.place.position)
+  (from, to) = if direction > 0 { (depth(link), depth(next)) } else { (depth(next), depth(link)) }
+  hop.takes.size == from - shared and hop.gives.size == to - shared
 }
 
 spec fn depth_after(hops: [Hop], count: Int, done: Int) -> Int {
   if done <= 0 or done > hops.size {
     count
   } else {
-    depth_after(hops, count, done - 1) + hops[done - 1].added
+    depth_after(hops, count, done - 1) - hops[done - 1].takes.size + hops[done - 1].gives.size
   }
 }
 
-// Whether there's always a level for a hop to skip or take off, and some are left over.
+// Whether there's always a level for a hop to take off, and some are left over.
 spec fn can_go_around(hops: [Hop], count: Int) -> Bool {
-  depth_after(hops, count, hops.size) > count and every at, hop in hops {
-    hop.skipped <= min(depth_after(hops, count, at), depth_after(hops, count, at + 1))
-  }
+  depth_after(hops, count, hops.size) > count
+    and every at, hop in hops { hop.takes.size <= depth_after(hops, count, at) }
 }
 
 spec fn goes_around(down: [Link], up: [Link], i: Int, j: Int, hops: [Hop]) -> Bool {
@@ -68,10 +67,7 @@ proof fn loop_has_room(down: [Link], up: [Link], i: Int, j: Int, hops: [Hop]) {
   claim can_go_around(hops, depth(down[0]))
 
   depth_follows_links(down, up, i, j, hops, i + j)
-  prove every at, hop in hops {
-    hop.skipped
-      <= min(depth_after(hops, depth(down[0]), at), depth_after(hops, depth(down[0]), at + 1))
-  } by {
+  prove every at, hop in hops { hop.takes.size <= depth_after(hops, depth(down[0]), at) } by {
     depth_follows_links(down, up, i, j, hops, at)
   }
 }
@@ -94,7 +90,7 @@ spec fn is_accounted(
 ) -> Bool {
   every giver: Giver {
     match giver {
-      :piece(piece) => has_piece(hops, piece) or times_held(levels, taken, giver) == 0
+      :piece(piece, _) => has_piece(hops, piece) or times_held(levels, taken, giver) == 0
       :start(index) => times_held(levels, taken, giver) <= if index < count { 1 } else { 0 }
     }
   }
@@ -104,7 +100,7 @@ spec fn is_accounted(
 spec fn can_hand_on(hops: [Hop], levels: [Giver], taken: Map<Giver, List<Giver>>) -> Bool {
   every giver: Giver {
     match giver {
-      :piece(piece) => has_piece(hops, piece) or times_held(levels, taken, giver) == 0
+      :piece(piece, _) => has_piece(hops, piece) or times_held(levels, taken, giver) == 0
       :start(_) => times_held(levels, taken, giver)
         <= if taken.get(giver) is some(givers) { givers.size } else { 0 }
     }
