@@ -124,6 +124,10 @@ test "a function that demands the extra level is blamed, and not its argument or
   check_blame(marked)
 }
 
+test "a function whose parameters have one type isn't blamed for a list that its caller demands" {
+  check_blame("let same a b = a == b in let split f xs = f (tail xs) (head xs) in «split» same")
+}
+
 test "chains that meet and then part again blame the source of each extra level" {
   marked = each(
     "fun p -> if fst p == snd p then p else «(fst p, p)»",
