@@ -189,6 +189,10 @@ test "the pieces that are blamed for a slip demand the shapes of the extra level
   for sample in exercises.with_one_slip() { check_blamed_shapes(sample.natural_source()) }
 }
 
+test "so do those that are blamed where general functions are used on each other" {
+  for source in samples.combinations() { check_blamed_shapes(source) }
+}
+
 // The demands that the chains cite. A use stands for all the demands inside its definition too.
 fn relied_on(solver: Solver, both: [Chain; 2]) -> Set<DemandId> {
   var ids = Set.of((both[0].links + both[1].links).filter_map(link => link.demand))

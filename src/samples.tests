@@ -140,3 +140,39 @@ pub fn deep_sample(edit rng: random.Rng, depth: Int = 3) -> Sample {
     deep_sample(edit rng, depth - 1),
   )
 }
+
+// General functions as a course would define them, each as its name and the rest of its definition.
+const toolbox = [
+  ("wrap", "a = [a]"),
+  ("always", "a b = a"),
+  ("same", "a b = a == b"),
+  ("cons", "a b = a :: b"),
+  ("both", "a = (a, a)"),
+  ("swap", "p = (snd p, fst p)"),
+  ("zip", "xs ys = [(head xs, head ys)]"),
+  ("apply", "f a = f a"),
+  ("pipe", "a f = f a"),
+  ("flip", "f a b = f b a"),
+  ("compose", "f g a = f (g a)"),
+  ("twice", "f a = f (f a)"),
+  ("curry", "f a b = f (a, b)"),
+  ("map", "f xs = [f (head xs)]"),
+  ("fold", "f z xs = if empty xs then z else f (head xs) z"),
+  ("split", "f xs = f (tail xs) (head xs)"),
+]
+
+// The source of every program that defines two of those, and passes one to the other or compares
+// them.
+pub fn combinations() -> List<Text> {
+  var sources = List<Text>()
+  for (one, first) in toolbox {
+    for (other, second) in toolbox {
+      for use in ["F G", "F x G", "F G x x", "F (G x) x", "F == G", "F x == G", "x == F (G x)"] {
+        body = use.replace("F", one).replace("G", other)
+        sources.push("let {one} {first} in let {other} {second} in fun x -> {body}")
+      }
+    }
+  }
+
+  sources
+}
