@@ -6,15 +6,16 @@
 part proofs/blame
 
 import ./chains { Descent, Link }
-import ./demands { Demand }
+import ./demands { Demand, DemandId }
+import ./solver { Solver }
 import ./source { Span }
 import ./syntax { PartId }
-import ./types { Kind }
+import ./types { Kind, Node }
 
 // Returns the pieces of source that make the deep chain's type deeper than the shallow one's,
 // starting with the nearest to the clash.
-pub fn wrappers(demands: [Demand], shallow: [Link], deep: [Link]) -> List<Span> {
-  proved require is_linked(demands, shallow) and is_linked(demands, deep)
+pub fn wrappers(solver: Solver, shallow: [Link], deep: [Link]) -> List<Span> {
+  proved require is_linked(solver, shallow) and is_linked(solver, deep)
   proved require shallow[shallow.size - 1].demand is not none or end_together(shallow, deep)
   claim never panics
   claim terminates
@@ -22,7 +23,7 @@ pub fn wrappers(demands: [Demand], shallow: [Link], deep: [Link]) -> List<Span> 
   // Something is always blamed, and only what a link cites.
   claim result.is_empty() == (depth(shallow[0]) >= depth(deep[0]))
   claim every piece in result {
-    cites(demands, shallow, piece) or cites(demands, deep, piece)
+    cites(solver.demands, shallow, piece) or cites(solver.demands, deep, piece)
   }
 
   // The chains can end at two places in one use's type, as in `head`'s, so this closes the loop.
@@ -31,19 +32,19 @@ pub fn wrappers(demands: [Demand], shallow: [Link], deep: [Link]) -> List<Span> 
 
   // If the chains meet early and still differ in depth, the rest of them is another loop.
   while depth(down[0]) < depth(up[0]) {
-    invariant is_linked(demands, down) and is_linked(demands, up) and end_together(down, up)
+    invariant is_linked(solver, down) and is_linked(solver, up) and end_together(down, up)
     invariant every link in down { shallow.has(link) or deep.has(link) }
     invariant every link in up { deep.has(link) }
     invariant every piece in blamed {
-      cites(demands, shallow, piece) or cites(demands, deep, piece)
+      cites(solver.demands, shallow, piece) or cites(solver.demands, deep, piece)
     }
 
     invariant blamed.size > 0 or down[0] == shallow[0] and up[0] == deep[0]
     invariant blamed.size == 0 or depth(shallow[0]) < depth(deep[0])
     decreases down.size + up.size
 
-    (i, j) = first_meeting(down, up)
-    hops = hops_around(demands, down, up, i, j)
+    (i, j) = first_meeting(solver, down, up)
+    hops = hops_around(solver, down, up, i, j)
     culprits = left_over(hops, depth(down[0]))
     spec earlier = blamed
     for at, hop in reverse hops {
@@ -60,10 +61,10 @@ pub fn wrappers(demands: [Demand], shallow: [Link], deep: [Link]) -> List<Span> 
   blamed.keys()
 }
 
-// Whether a chain has a link, and a demand ties each to the next.
-fn is_linked(demands: [Demand], links: [Link]) -> Bool {
+// Whether a chain has a link, and a demand's equation ties each to the next.
+fn is_linked(solver: Solver, links: [Link]) -> Bool {
   links.size > 0 and every index, link in links {
-    if link.demand is some(id) { id < demands.size } else { index == links.size - 1 }
+    if link.demand is some(id) { solver.right_sides.has(id) } else { index == links.size - 1 }
   }
 }
 
@@ -82,7 +83,8 @@ fn depth(link: Link) -> Size { link.place.position.size }
 // Finds the first links at which both chains have reached the same type, and the deep one has come
 // down more levels. That's a conflict already, even if they go on to different places inside it,
 // as they do from `p` in `(fst p == snd p, p == (y, p))`.
-fn first_meeting(shallow: [Link], deep: [Link]) -> (Size, Size) {
+fn first_meeting(solver: Solver, shallow: [Link], deep: [Link]) -> (Size, Size) {
+  proved require is_linked(solver, shallow) and is_linked(solver, deep)
   proved require end_together(shallow, deep) and depth(shallow[0]) < depth(deep[0])
   claim never panics
   claim terminates
@@ -100,7 +102,7 @@ fn first_meeting(shallow: [Link], deep: [Link]) -> (Size, Size) {
     visits.get_or_insert(link.place.part, []).push(i)
   }
 
-  (shallow_reach, deep_reach) = (reaches(shallow), reaches(deep))
+  (shallow_reach, deep_reach) = (reaches(solver, shallow), reaches(solver, deep))
   for j, link in deep {
     invariant j < deep.size
 
@@ -121,8 +123,8 @@ fn first_meeting(shallow: [Link], deep: [Link]) -> (Size, Size) {
 
 // For each link, how many of its outer levels the chain has depended on so far. It has only carried
 // the inner ones along.
-fn reaches(links: [Link]) -> List<Size> {
-  proved require links.size > 0
+fn reaches(solver: Solver, links: [Link]) -> List<Size> {
+  proved require is_linked(solver, links)
   claim never panics
   claim terminates
   claim result.size == links.size
@@ -136,10 +138,37 @@ fn reaches(links: [Link]) -> List<Size> {
 
     earlier = links[max(0, index - 1)]
     carried = min(carried, shared_levels(earlier.place.position, link.place.position))
+
+    // Two places in one use can end alike by chance, as both parameters of `a -> a -> Bool` do.
+    if index > 0 and earlier.place.part == link.place.part and earlier.demand is some(id) {
+      carried = min(carried, levels_beyond(solver, id, earlier.place.position))
+    }
+
     found.push(depth(link) - carried)
   }
 
   found
+}
+
+// How many levels of a position in a demand's subject are beyond the shapes that the demand made.
+fn levels_beyond(solver: Solver, id: DemandId, position: [Descent]) -> Size {
+  proved require solver.right_sides.has(id)
+  claim never panics
+  claim terminates
+
+  var node = solver.right_sides[id]
+  for passed, descent in position {
+    Node { head, children } = solver.graph.nodes[node]
+    if solver.makers[node] == id
+        and head == :shape(descent.kind)
+        and descent.index < children.size {
+      node = children[descent.index]
+    } else {
+      return position.size - passed
+    }
+  }
+
+  0
 }
 
 // How many of their innermost levels are the same.
@@ -178,16 +207,16 @@ fn roles_of(levels: [Descent]) -> List<Role> {
 data Hop { piece: Span, takes: List<Role>, gives: List<Role> }
 
 // The hops down one chain as far as link `i`, and back up the other from link `j`.
-fn hops_around(demands: [Demand], down: [Link], up: [Link], i: Size, j: Size) -> List<Hop> {
-  proved require is_linked(demands, down) and is_linked(demands, up) and meet_at(down, up, i, j)
+fn hops_around(solver: Solver, down: [Link], up: [Link], i: Size, j: Size) -> List<Hop> {
+  proved require is_linked(solver, down) and is_linked(solver, up) and meet_at(down, up, i, j)
   claim never panics
   claim terminates
   claim can_go_around(result, depth(down[0]))
   claim every hop in result {
-    cites(demands, down, hop.piece) or cites(demands, up, hop.piece)
+    cites(solver.demands, down, hop.piece) or cites(solver.demands, up, hop.piece)
   }
 
-  hops = hops_along(demands, down, i) + hops_along(demands, up, j)
+  hops = hops_along(solver, down, i) + hops_along(solver, up, j)
     .reversed()
     .map(hop => Hop { ..hop, takes: hop.gives, gives: hop.takes })
   proof loop_has_room(down, up, i, j, hops)
@@ -195,20 +224,22 @@ fn hops_around(demands: [Demand], down: [Link], up: [Link], i: Size, j: Size) ->
 }
 
 // The first `count` hops of a chain.
-fn hops_along(demands: [Demand], links: [Link], count: Size) -> List<Hop> {
-  proved require is_linked(demands, links) and count < links.size
+fn hops_along(solver: Solver, links: [Link], count: Size) -> List<Hop> {
+  proved require is_linked(solver, links) and count < links.size
   claim never panics
   claim terminates
   claim result.size == count
   claim every index, hop in result {
-    is_hop(hop, links[index], links[index + 1], 1) and cites(demands, links, hop.piece)
+    is_hop(hop, links[index], links[index + 1], 1) and cites(solver.demands, links, hop.piece)
   }
 
   List.filled_by(count, index => {
     (from, to) = (links[index].place.position, links[index + 1].place.position)
     shared = shared_levels(from, to)
     Hop {
-      piece: demands[links[index].demand else panic("a demand ties it to the next link")].source,
+      piece: solver.demands[
+        links[index].demand else panic("a demand ties it to the next link")
+      ].source,
       takes: roles_of(from[..from.size - shared]),
       gives: roles_of(to[..to.size - shared]),
     }

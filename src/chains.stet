@@ -53,7 +53,7 @@ pub fn explain(solver: Solver) -> [Chain; 2]? {
   ]
 
   (bare, wrapped) = (Int(side), 1 - Int(side))
-  both[wrapped].wrappers = blame.wrappers(solver.demands, both[bare].links, both[wrapped].links)
+  both[wrapped].wrappers = blame.wrappers(solver, both[bare].links, both[wrapped].links)
   both
 }
 
