@@ -19,6 +19,13 @@ fn wait_for(terminal: net.Conn, edit screen: tui.Pane, text: Str) {
   }
 }
 
+// A program in which each level of pairs doubles the length of a clash's chain.
+fn doubling_chain(levels: Int) -> Text {
+  names = List.filled_by(levels + 1, n => "a{n} b{n} c{n}").join(" ")
+  pairs = List.filled_by(levels, n => "a{n} == (a{n + 1}, b{n + 1}), c{n} == (b{n + 1}, c{n + 1})")
+  "fun {names} -> [(a0, b0) == (b0, c0),\n{pairs.join(",\n")},\na{levels} < 1, not c{levels}]"
+}
+
 fn main() {
   program = settings.program("PROGRAM") else panic("PROGRAM isn't set")
   options = exec.Start {
@@ -27,6 +34,8 @@ fn main() {
     rows: 24,
     columns: 80,
     input_permit: exec.any_input(),
+    // If a key did use up memory, this keeps it from taking all of the machine's.
+    settings: [exec.EnvVar { name: "STET_MEMORY", value: "3G" }],
   }
 
   :started(child) = exec.start(program, options) else panic("it didn't start")
@@ -53,6 +62,9 @@ fn main() {
   looping = "fun x -> let y = tail x in\n" + "let y = tail y in\n".repeat(2000) + "x == [y]"
   terminal.add("e{clear}\x1b[200~{looping}\x1b[201~{run}{end}".bytes)
   wait_for(terminal, edit screen, "is put inside a larger type by `[y]` on")
+
+  terminal.add("e{clear}\x1b[200~{doubling_chain(24)}\x1b[201~{run}{end}".bytes)
+  wait_for(terminal, edit screen, "Step 0: that's too much to work out")
   terminal.add("q".bytes)
 
   // Read to the end, since it can't end while the terminal's buffer is full.
