@@ -9,6 +9,7 @@ const run = "\x12"
 const clear = "\x0e"
 const backspace = "\x7f"
 const down = "\x1b[B"
+const home = "\x1b[H"
 const end = "\x1b[F"
 
 // Plays the program's output on `screen`, which is a terminal emulator, until that shows `text`.
@@ -17,6 +18,27 @@ fn wait_for(terminal: net.Conn, edit screen: tui.Pane, text: Str) {
     output = tasks.limit_waits(10s, () => terminal.next()) catch _ { none }
     _ = screen.push(output else panic("it didn't show {text}, but {screen.frame(0).text()}"))
   }
+}
+
+fn step_title(screen: tui.Pane) -> Text {
+  screen.frame(0).text().lines().first_where(line => line.contains("Step ")) else ""
+}
+
+// Presses End until that's refused. Each press has to be answered, and the lesson has to go on.
+fn check_huge(terminal: net.Conn, edit screen: tui.Pane, program: Str) {
+  terminal.add("e{clear}\x1b[200~{program}\x1b[201~{run}".bytes)
+  wait_for(terminal, edit screen, "Nobody wrote any types")
+  while not step_title(screen).contains("that's too much to work out") {
+    earlier = step_title(screen)
+    terminal.add(end.bytes)
+    while step_title(screen) == earlier or not step_title(screen).ends_with("╮") {
+      output = tasks.limit_waits(30s, () => terminal.next()) catch _ { none }
+      _ = screen.push(output else panic("End wasn't answered at {earlier}"))
+    }
+  }
+
+  terminal.add("{home}1".bytes)
+  wait_for(terminal, edit screen, "Step 1 ─")
 }
 
 // A program in which each level of pairs doubles the length of a clash's chain.
@@ -63,8 +85,24 @@ fn main() {
   terminal.add("e{clear}\x1b[200~{looping}\x1b[201~{run}{end}".bytes)
   wait_for(terminal, edit screen, "is put inside a larger type by `[y]` on")
 
-  terminal.add("e{clear}\x1b[200~{doubling_chain(24)}\x1b[201~{run}{end}".bytes)
-  wait_for(terminal, edit screen, "Step 0: that's too much to work out")
+  // With each line of these, what doubles is a chain, a type, or the time to compare two types.
+  wide = "let a = head [] in\n" + "let a = (a, a) in\n".repeat(16)
+  check_huge(terminal, edit screen, doubling_chain(24))
+  check_huge(
+    terminal,
+    edit screen,
+    "let f x = [x] in\n" + "let f x = f (f x) in\n".repeat(60) + "f",
+  )
+  check_huge(
+    terminal,
+    edit screen,
+    wide
+      + "let f x = (x, x) in\n"
+      + "let f x = f (f x) in\n".repeat(4)
+      + "let g x = [x] in\n"
+      + "let g x = g (g x) in\n".repeat(15)
+      + "f (g 1) == a",
+  )
   terminal.add("q".bytes)
 
   // Read to the end, since it can't end while the terminal's buffer is full.
