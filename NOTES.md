@@ -28,5 +28,7 @@ None.
 - If either of two levels could be the extra one, the inner one is blamed, as the second `[x]` is in `[x] == [[x]]`.
 - Only the conflict that the chains follow is blamed. If two slips conflict in one equation, mending the first shows the second. If several pieces demand the same level, just one is named, and it may be a correct line and not the slip.
 - A type of more than about 200 characters is cut short with `…`, and so is one of about 80 in a chain.
-- A program has no size limit. End pauses each time the types grow by 100,000 nodes, and goes on when it's pressed again. The step's title says so only until the next move, and not when it's reached another way.
+- End pauses each time the types grow by 100,000 nodes, and goes on when it's pressed again.
+- A program has no size limit, but a key in a lesson that needs more than 5 seconds or about 512 MB is refused, and the lesson stays at its step.
+- The step's title tells of a pause or a refusal only until the next move, and not when it's reached another way.
 - Nesting that overflows the stack, which takes more than 30,000 levels, is reported as a bug, and the key or paste is undone.

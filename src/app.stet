@@ -1,5 +1,7 @@
 // The program's state, and what the user can do to it. This module knows nothing about the screen.
+import tasks
 import extra/tui
+import ./demands { DemandId }
 import ./lesson { Lesson, Stage }
 import ./solver { Side }
 import ./source { Mistake }
@@ -37,26 +39,45 @@ pub fn App.start_lesson(edit self) {
 // What the user is looking at, within one step.
 pub type Focus = step | part(PartId) | link(Side, Size)
 
-pub type Move = forward | back | restart | stage(Stage) | end
+pub type Move = forward | back | restart | stage(Stage) | demand(DemandId) | end
+
+// Why a move didn't get where it was going. One that's refused leaves the lesson as it was.
+pub type Shortfall = paused | refused
+
+// With each line, a program can double its types, its chains or the time to solve it, and no key is
+// read during a move. A program of 2,000 plain lines needs less than a tenth of these.
+const move_limits = tasks.Limits { cpu: :total(5s), memory: 512 << 20 }
 
 pub type Viewer {
   pub readonly lesson: Lesson,
   pub readonly focus: Focus = :step,
-  // Whether the last move was to the end, but stopped short of it.
-  pub readonly is_paused: Bool = false,
+  // This is about the last move.
+  pub readonly shortfall: Shortfall? = none,
 }
 
 pub fn Viewer.move(edit self, move: Move) {
-  @focus = :step
-  match move {
-    :forward => @lesson.forward()
-    :back => @lesson.back()
-    :restart => @lesson.restart()
-    :stage(stage) => @lesson.go_to_stage(stage)
-    :end => @lesson.skip_to_end()
+  @lesson = tasks.isolated(limits: move_limits, () => moved(@lesson, move)) catch stop {
+    if stop.reason is :panic { panic("a bug stopped a move") }
+    @shortfall = :refused
+    return
   }
 
-  @is_paused = move == :end and not @lesson.is_over()
+  @focus = :step
+  @shortfall = if move == :end and not @lesson.is_over() { :paused } else { none }
+}
+
+fn moved(before: Lesson, move: Move) -> Lesson {
+  var lesson = before
+  match move {
+    :forward => lesson.forward()
+    :back => lesson.back()
+    :restart => lesson.restart()
+    :stage(stage) => lesson.go_to_stage(stage)
+    :demand(demand) => lesson.go_to_demand(demand)
+    :end => lesson.skip_to_end()
+  }
+
+  lesson
 }
 
 // The part to keep in view, if any has been named.
@@ -92,6 +113,5 @@ pub fn Viewer.switch_chain(edit self) {
 pub fn Viewer.revisit_link(edit self) {
   (:link(side, index), some(both)) = (@focus, @lesson.chains) else return
   demand = both[Int(side)].links[index].demand else return
-  @focus = :step
-  @lesson.go_to_demand(demand)
+  @move(:demand(demand))
 }

@@ -39,13 +39,7 @@ pub fn show(edit viewer: Viewer) {
     panes.source(lesson.program.source, caption, columns, max(1, rows / 4))
     if lesson.chains is some(both) {
       ui.row(height: :fill, () => for side in Side.all { chain(viewer, side, both[Int(side)]) })
-      panes.caption(
-        "Step {lesson.steps_taken}: a clash in equation {lesson.solver.demands_begun}",
-        caption,
-        columns,
-        rows / 3,
-        Style { color: :red },
-      )
+      panes.caption(step_title(viewer), caption, columns, rows / 3, Style { color: :red })
 
       panes.key_help(clash_keys)
     } else {
@@ -54,11 +48,21 @@ pub fn show(edit viewer: Viewer) {
         parts(viewer)
       })
 
-      note = if viewer.is_paused { ": paused, as the types are huge. End goes on" } else { "" }
-      panes.caption("Step {lesson.steps_taken}{note}", caption, columns, rows / 3)
+      panes.caption(step_title(viewer), caption, columns, rows / 3)
       panes.key_help(step_keys)
     }
   })
+}
+
+fn step_title(viewer: Viewer) -> Text {
+  lesson = viewer.lesson
+  step = "Step {lesson.steps_taken}"
+  match viewer.shortfall {
+    some(:paused) => "{step}: paused, as the types are huge. End goes on"
+    some(:refused) => "{step}: that's too much to work out, so we've stayed here"
+    none if lesson.chains is not none => "{step}: a clash in equation {lesson.solver.demands_begun}"
+    none => step
+  }
 }
 
 fn caption_of(viewer: Viewer) -> Caption {
