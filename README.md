@@ -59,7 +59,7 @@ The proofs start from the equations that the source demands. That the parser and
 
 **A solved equation holds.**
 - Its two sides are the same type from the step that solves it, or says that it's already true, and they stay so after every later step. One that's split holds by the time that the next numbered equation begins.
-- If solving ends with no clash, every equation holds.
+- If solving ends with no clash, every equation holds. The lesson comes to its answer only then.
 - A clash is only reported between two different shapes, or an unknown and a larger type that contains it. That the answer is the most general type is only tested.
 
 **A clash points to the source that demanded its types.**

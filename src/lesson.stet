@@ -25,6 +25,11 @@ pub type Lesson {
   claim (@chains is not none) == @solver.has_clashed()
   claim if @chains is some(both) { chains.explains(@solver, both) }
 
+  // The program's type is only announced once every equation has been solved, with no clash.
+  claim if @event is :answer {
+    not @solver.has_clashed() and every id in 0..@solver.demands.size { @solver.is_met(id) }
+  }
+
 // Fails with a Mistake if the program can't be read.
 pub fn Lesson.new(source: Str) -> Lesson {
   program = syntax.parse(source)
