@@ -2,10 +2,12 @@
 import random
 import extra/tui
 import ./app { Focus }
+import ./clash_narration
 import ./demands { DemandId }
 import ./exercises
 import ./lesson { Lesson }
 import ./samples
+import ./source { Span }
 import ./syntax { PartId }
 
 const up = "\x1b[A"
@@ -198,14 +200,17 @@ test "End pauses and says so, on a program whose type would fill all memory" {
 
 // The `marks` of a demand's source, and of the part that it's shown to be about.
 fn marks_for(lesson: Lesson, demand: DemandId, part: PartId) -> Text {
-  (lit, subject) = (lesson.solver.demands[demand].source, lesson.program.parts[part].span)
+  marks_of(lesson, [lesson.solver.demands[demand].source], [lesson.program.parts[part].span])
+}
+
+fn marks_of(lesson: Lesson, lit: [Span], underlined: [Span]) -> Text {
   var wanted = ""
   for at, byte in lesson.program.source.bytes {
     if byte.is_space() { continue }
     wanted.add(
-      if lit.start <= at < lit.end {
+      if lit.any(span => span.start <= at < span.end) {
         "^"
-      } else if subject.start <= at < subject.end {
+      } else if underlined.any(span => span.start <= at < span.end) {
         "_"
       } else {
         "."
@@ -236,6 +241,8 @@ fn check_lights(program: Str) {
 
   lesson = screen.lesson()
   both = lesson.chains else return
+  culprits = clash_narration.of_clash(lesson, both).lights.map(light => light.span)
+  expect marks(frame) == marks_of(lesson, culprits, [])
   for chain in both {
     for index, link in chain.links {
       frame = screen.press(if index == 0 { "\t" } else { down })
