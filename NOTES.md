@@ -1,7 +1,8 @@
 # Notes
 
 ## Open questions about the spec
-None.
+1. When several pieces could have made a type one level too deep, should a clash name them all? Today it names one, which does demand that level but may be a correct line. In an insertion sort with `head xs :: [insert x (tail xs)]`, it names `[x]` in the base case, and the slip is only a link in the other chain. Lighting every piece that adds a level would include the slip, but more correct lines too.
+2. Are 5 seconds and 512 MB the right limits for one key in a lesson? The spec gives none, but without them a program of 25 lines can use up the machine.
 
 ## Rules that must always hold
 1. A type never contains itself.
@@ -27,7 +28,9 @@ None.
 - A piece that gives both types a level alike isn't blamed, and nor is one that only hands a level on, as `tail` does in `x == tail [x]`. A function that gives another shape than it took is blamed itself, and not its argument.
 - If either of two levels could be the extra one, the inner one is blamed, as the second `[x]` is in `[x] == [[x]]`.
 - Only the conflict that the chains follow is blamed. If two slips conflict in one equation, mending the first shows the second. If several pieces demand the same level, just one is named, and it may be a correct line and not the slip.
-- A type of more than about 200 characters is cut short with `…`, and so is one of about 80 in a chain.
+- A type of more than about 200 characters is cut short with `…`, and so is one of about 80 in a chain. So is a caption that needs more than a third of the screen, which two such types can fill.
+- A caption that would list more than five unknowns or pieces names three, and counts the rest. All the pieces are still lit.
+- In a lesson, Ctrl-Z suspends the program, as it does in a shell. Ctrl-C quits from anywhere, and prints the program.
 - End pauses each time the types grow by 100,000 nodes, and goes on when it's pressed again.
 - A program has no size limit, but a key in a lesson that needs more than 5 seconds or about 512 MB is refused, and the lesson stays at its step.
 - The step's title tells of a pause or a refusal only until the next move, and not when it's reached another way.

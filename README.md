@@ -76,10 +76,12 @@ The programs are random ones, and fourteen list recursions with a student's slip
 - They get the same type as from a separate, textbook version of the algorithm, and clash just when it finds no type.
 - The equations that a clash's chains cite, with the definitions that those use, are enough for a clash by themselves. If one slip makes a type contain itself, and the chains use no finished definition, they don't clash without the blamed pieces.
 - In programs that are built to have known culprits, just those are blamed.
+- For each single slip, and wherever two of sixteen general functions are used on each other, the blamed pieces demand the shapes of the extra levels.
 - On the screen, each step or link that's about an equation lights just the source that demands it, and a clash lights just its culprits.
 - Going back finds each step as it was, and draws it just as it did the first time, whichever keys lead there.
 - Deep programs are read the same with all their parentheses as with the fewest.
 - The captions and the screen, including random keys in the editor and the lesson, in windows of random sizes.
+- A key that would take too much time or memory is refused, and the lesson goes on.
 
 Outside the chains and the blame, indexes and arithmetic are checked as the program runs. So is that an equation names only the program's parts, and that a definition's general unknowns are still unsolved when it's copied. If a check fails, that key is undone and the lecture goes on.
 
