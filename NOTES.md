@@ -1,18 +1,19 @@
 # Notes
 
 ## Open questions about the spec
-1. When several pieces could have made a type one level too deep, should a clash name them all? Today it names one, which does demand that level but may be a correct line. In an insertion sort with `head xs :: [insert x (tail xs)]`, it names `[x]` in the base case, and the slip is only a link in the other chain. Lighting every piece that adds a level would include the slip, but more correct lines too.
-2. Are 5 seconds and 512 MB the right limits for one key in a lesson? The spec gives none, but without them a program of 25 lines can use up the machine.
+None.
 
 ## Rules that must always hold
 1. A type never contains itself.
 2. Each use of a general definition gets fresh unknowns, so separate uses don't interfere.
 3. Every clash points to the pieces of source that really demanded the two types, and each link of its two chains follows from the next. What it blames agrees with its chains, and includes the source that makes the two types conflict.
 4. The answer is the textbook's. A program that has a type gets its most general one, and a program that has none gets a clash.
-5. Going back to a step shows just what it showed the first time.
+5. With the same folds, a stop looks the same however it's reached, so going back shows just what it showed the first time.
 6. Nothing that the teacher types loses her program or crashes the lecture.
 7. Every step or link about an equation lights the source that demands it.
 8. An equation that has been solved holds, and still holds after every later one.
+9. Folding never hides a clash, or leaves a change to a surrounding name's type unannounced once the definition is finished.
+10. Folding never moves the lesson, and changes no step's number, types, lights or chains.
 
 ## Other rules that a user would notice
 - No file is read or written. A program is typed or pasted.
@@ -27,11 +28,18 @@
 - If a type would contain itself, both chains lead to where that unknown came from. The clash names and lights each piece that makes the one type deeper than the other, and each is one that a link cites.
 - A piece that gives both types a level alike isn't blamed, and nor is one that only hands a level on, as `tail` does in `x == tail [x]`. A function that gives another shape than it took is blamed itself, and not its argument.
 - If either of two levels could be the extra one, the inner one is blamed, as the second `[x]` is in `[x] == [[x]]`.
-- Only the conflict that the chains follow is blamed. If two slips conflict in one equation, mending the first shows the second. If several pieces demand the same level, just one is named, and it may be a correct line and not the slip.
+- Only the conflict that the chains follow is blamed. If two slips conflict in one equation, mending the first shows the second.
 - A type of more than about 200 characters is cut short with `…`, and so is one of about 80 in a chain. So is a caption that needs more than a third of the screen, which two such types can fill.
 - A caption that would list more than five unknowns or pieces names three, and counts the rest. All the pieces are still lit.
 - In a lesson, Ctrl-Z suspends the program, as it does in a shell. Ctrl-C quits from anywhere, and prints the program.
 - End pauses each time the types grow by 100,000 nodes, and goes on when it's pressed again.
-- A program has no size limit, but a key in a lesson that needs more than 5 seconds or about 512 MB is refused, and the lesson stays at its step.
+- A program has no size limit, but a key in a lesson that needs more than 5 seconds or about 512 MB is refused, and the lesson stays at its step, with its folds and its outline as they were. Only End pauses, so a step over a huge folded definition may be refused.
 - The step's title tells of a pause or a refusal only until the next move, and not when it's reached another way.
 - Nesting that overflows the stack, which takes more than 30,000 levels, is reported as a bug, and the key or paste is undone.
+- The outline opens with its first row picked each time, and lights nothing until ↑ or ↓ is pressed. A row's line is that of its name. Tab does nothing there.
+- A picked definition is lit from its name to the end of its value, in place of the step's source, as a picked part is. The caption stays. Putting the outline away ends that light, as a move does.
+- A definition that's shown open because it hides the current step is still folded, in the outline and for stepping.
+- A picked part or link is kept while the outline is shown, unless a fold takes that part out of the list.
+- Nothing hides a clash, so Enter on a link whose step is the clash itself opens nothing.
+- "Working it out also made" lists every such name, outermost first, even if there are more than five. That includes one that a later name hides, and one whose type changed only beyond its `…`. This caption may take the lists' room too, and is only cut short if that isn't enough.
+- `# given` may have spaces around it, and its `let` may be indented. `#given`, `# Given` and a line that starts with `(let` don't count.

@@ -18,6 +18,8 @@ It ends in a clash, with a chain for each side:
     │ ↓ x : Int             same parameter ││                                      │
     │ ● x : Int                          + ││                                      │
 
+If several pieces demand the same thing, the source can't tell which was the slip, so a clash may name a correct line. The chains show the other suspects.
+
 ## Keys
 | Where | Key | What it does |
 |-|-|-|
