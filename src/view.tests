@@ -7,29 +7,9 @@ import ./demands { DemandId }
 import ./exercises
 import ./lesson { Lesson }
 import ./samples
+import ./screens { Screen, down, end, left, lit_source, open, right, run, undo, up }
 import ./source { Span }
 import ./syntax { PartId }
-
-const up = "\x1b[A"
-const down = "\x1b[B"
-const right = "\x1b[C"
-const left = "\x1b[D"
-const end = "\x1b[F"
-const run = "\x12"
-const open = "\x0f"
-const undo = "\x1a"
-
-type Screen { app: App, session: ui.Session }
-
-fn Screen.new(program: Str, size: (Int, Int) = (80, 24)) -> Screen {
-  Screen { app: App.new(program), session: ui.Session.new(size) }
-}
-
-// Types the keys, and returns what's then on the screen.
-fn Screen.press(edit self, keys: Str) -> tui.Frame {
-  @session.send_keys(keys)
-  @session.render((edit provider) => with ui.View = edit provider { show(edit @app) })
-}
 
 test "a program of several lines can be typed and changed" {
   var screen = Screen.new("")
@@ -45,18 +25,6 @@ test "a paste keeps its lines, and can be undone" {
   expect screen.app.editor.text() == "1 +\n2"
   _ = screen.press(undo)
   expect screen.app.editor.text() == "1"
-}
-
-// The text in reverse video inside the program's panel, with a bar between pieces.
-fn lit_source(frame: tui.Frame) -> Text {
-  var pieces = List<Text>()
-  for row in frame.runs()[2..] {
-    if row.any(each => each.text.contains("╰")) { break }
-    lit = row.filter(each => each.style.reverse).map(each => each.text)
-    pieces.append(lit)
-  }
-
-  pieces.join("|")
 }
 
 // The program's characters without its spaces, as ^ if lit, as _ if just underlined, or else as a
@@ -219,11 +187,6 @@ fn marks_of(lesson: Lesson, lit: [Span], underlined: [Span]) -> Text {
   }
 
   wanted
-}
-
-fn Screen.lesson(self) -> Lesson {
-  viewer = @app.viewer else panic("there's no lesson")
-  viewer.lesson
 }
 
 fn check_lights(program: Str) {

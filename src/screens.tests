@@ -1,0 +1,44 @@
+// A helper for the tests of several modules, which types into the whole view with no terminal.
+import extra/term_ui as ui
+import extra/tui
+import ./app { App }
+import ./lesson { Lesson }
+import ./view
+
+pub const up = "\x1b[A"
+pub const down = "\x1b[B"
+pub const right = "\x1b[C"
+pub const left = "\x1b[D"
+pub const end = "\x1b[F"
+pub const run = "\x12"
+pub const open = "\x0f"
+pub const undo = "\x1a"
+
+pub data Screen { app: App, session: ui.Session }
+
+pub fn Screen.new(program: Str, size: (Int, Int) = (80, 24)) -> Screen {
+  Screen { app: App.new(program), session: ui.Session.new(size) }
+}
+
+// Types the keys, and returns what's then on the screen.
+pub fn Screen.press(edit self, keys: Str) -> tui.Frame {
+  @session.send_keys(keys)
+  @session.render((edit provider) => with ui.View = edit provider { view.show(edit @app) })
+}
+
+pub fn Screen.lesson(self) -> Lesson {
+  viewer = @app.viewer else panic("there's no lesson")
+  viewer.lesson
+}
+
+// The text in reverse video inside the program's panel, with a bar between pieces.
+pub fn lit_source(frame: tui.Frame) -> Text {
+  var pieces = List<Text>()
+  for row in frame.runs()[2..] {
+    if row.any(each => each.text.contains("╰")) { break }
+    lit = row.filter(each => each.style.reverse).map(each => each.text)
+    pieces.append(lit)
+  }
+
+  pieces.join("|")
+}
