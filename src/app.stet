@@ -3,6 +3,7 @@ import tasks
 import extra/tui
 import ./demands { DemandId }
 import ./lesson { Lesson, Stage }
+import ./outline { Entry, EntryId }
 import ./solver { Side }
 import ./source { Mistake }
 import ./syntax { PartId }
@@ -33,11 +34,14 @@ pub fn App.load(edit self, program: Str) {
 // Stays in the editor if the program has a mistake.
 pub fn App.start_lesson(edit self) {
   lesson = Lesson.new(@editor.text()) catch _ { return }
-  @viewer = Viewer { lesson }
+  @viewer = Viewer { lesson, entries: outline.entries(lesson.program) }
 }
 
 // What the user is looking at, within one step.
 pub type Focus = step | part(PartId) | link(Side, Size)
+
+// The outline's picked row, and whether its definition is lit.
+pub data Pick { row: EntryId = 0, is_lit: Bool = false }
 
 pub type Move = forward | back | restart | stage(Stage) | demand(DemandId) | end
 
@@ -50,7 +54,10 @@ const move_limits = tasks.Limits { cpu: :total(5s), memory: 512 << 20 }
 
 pub type Viewer {
   pub readonly lesson: Lesson,
+  pub readonly entries: List<Entry>,
   pub readonly focus: Focus = :step,
+  // The outline is on the screen whenever there's a pick.
+  pub readonly pick: Pick? = none,
   // This is about the last move.
   pub readonly shortfall: Shortfall? = none,
 }
@@ -63,6 +70,7 @@ pub fn Viewer.move(edit self, move: Move) {
   }
 
   @focus = :step
+  if edit @pick is some(pick) { pick.is_lit = false }
   @shortfall = if move == :end and not @lesson.is_over() { :paused } else { none }
 }
 
@@ -114,4 +122,18 @@ pub fn Viewer.revisit_link(edit self) {
   (:link(side, index), some(both)) = (@focus, @lesson.chains) else return
   demand = both[Int(side)].links[index].demand else return
   @move(:demand(demand))
+}
+
+pub fn Viewer.toggle_outline(edit self) {
+  @pick = if @pick is none { Pick {} } else { none }
+}
+
+// The definition that's picked, if the outline is shown and has any.
+pub fn Viewer.picked(self) -> EntryId? {
+  if @entries.is_empty() { none } else { @pick?.row }
+}
+
+pub fn Viewer.browse_outline(edit self, rows: Int) {
+  row = @picked() else return
+  @pick = Pick { row: (row + rows).clamp(0, @entries.size - 1), is_lit: true }
 }

@@ -1,12 +1,13 @@
 // The screen on which a lesson is stepped through.
 import extra/term_ui as ui
 import extra/tui { Run, Style }
-import ./app { Viewer }
+import ./app { Pick, Viewer }
 import ./chains { Chain }
 import ./clash_narration
 import ./lesson { Lesson, Stage }
-import ./narration { Caption }
+import ./narration { Caption, Light }
 import ./notation
+import ./outline_view
 import ./panes { muted, strong }
 import ./solver { Equation, Side }
 import ./syntax { PartId }
@@ -17,15 +18,17 @@ const step_keys = [
   ("1 2 3", "stage"),
   ("Home", "start"),
   ("End", "end"),
+  ("d", "outline"),
   ("e", "edit"),
   ("q", "quit"),
 ]
 
 const clash_keys = [
   ("↓↑", "ask why"),
-  ("Tab", "other chain"),
+  ("Tab", "switch"),
   ("Enter", "see it solved"),
   ("←", "back"),
+  ("d", "outline"),
   ("e", "edit"),
   ("q", "quit"),
 ]
@@ -36,22 +39,32 @@ pub fn show(edit viewer: Viewer) {
     lesson = viewer.lesson
     caption = caption_of(viewer)
     header(lesson)
-    panes.source(lesson.program.source, caption, columns, max(1, rows / 4))
-    if lesson.chains is some(both) {
+    panes.source(lesson.program.source, with_pick_lit(viewer, caption), columns, max(1, rows / 4))
+    if viewer.pick is not none {
+      outline_view.show(viewer, columns)
+    } else if lesson.chains is some(both) {
       ui.row(height: :fill, () => for side in Side.all { chain(viewer, side, both[Int(side)]) })
-      panes.caption(step_title(viewer), caption, columns, rows / 3, Style { color: :red })
-
-      panes.key_help(clash_keys)
     } else {
       ui.row(height: :fill, () => {
         equations(lesson)
         parts(viewer)
       })
-
-      panes.caption(step_title(viewer), caption, columns, rows / 3)
-      panes.key_help(step_keys)
     }
+
+    border_style = if lesson.chains is none { Style {} } else { Style { color: :red } }
+    panes.caption(step_title(viewer), caption, columns, rows / 3, border_style)
+    key_help(viewer)
   })
+}
+
+fn key_help(viewer: Viewer) {
+  if viewer.pick is not none {
+    panes.key_help(outline_view.keys)
+  } else if viewer.lesson.chains is not none {
+    panes.key_help(clash_keys)
+  } else {
+    panes.key_help(step_keys)
+  }
 }
 
 fn step_title(viewer: Viewer) -> Text {
@@ -79,6 +92,13 @@ fn caption_of(viewer: Viewer) -> Caption {
   }
 }
 
+// A definition that was just picked in the outline is lit in place of the caption's own source.
+fn with_pick_lit(viewer: Viewer, take caption: Caption) -> Caption {
+  some(Pick { row, is_lit: true }) = viewer.pick else return caption
+  span = viewer.entries[row].span_in(viewer.lesson.program)
+  Caption { ..caption, lights: [Light { span }], subject: none }
+}
+
 fn handle_keys(edit viewer: Viewer) {
   // A presenter's clicker sends Page Down and Page Up.
   for key in [tui.Key.right, :char(' '), :page_down] {
@@ -95,6 +115,9 @@ fn handle_keys(edit viewer: Viewer) {
 
   if ui.is_pressed(:home) { viewer.move(:restart) }
   if ui.is_pressed(:end) { viewer.move(:end) }
+  if ui.is_pressed(:char('d')) { viewer.toggle_outline() }
+  if viewer.pick is not none { return outline_view.handle_keys(edit viewer) }
+
   if ui.is_pressed(:up) { viewer.browse(-1) }
   if ui.is_pressed(:down) { viewer.browse(1) }
   if ui.is_pressed(:tab) { viewer.switch_chain() }

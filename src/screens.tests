@@ -10,6 +10,8 @@ pub const down = "\x1b[B"
 pub const right = "\x1b[C"
 pub const left = "\x1b[D"
 pub const end = "\x1b[F"
+pub const home = "\x1b[H"
+pub const escape = "\x1b"
 pub const run = "\x12"
 pub const open = "\x0f"
 pub const undo = "\x1a"
@@ -18,6 +20,13 @@ pub data Screen { app: App, session: ui.Session }
 
 pub fn Screen.new(program: Str, size: (Int, Int) = (80, 24)) -> Screen {
   Screen { app: App.new(program), session: ui.Session.new(size) }
+}
+
+pub fn Screen.at_step(program: Str, step: Size) -> Screen {
+  var screen = Screen.new(program)
+  _ = screen.press("{run}{right.repeat(step)}")
+  expect screen.step() == step
+  screen
 }
 
 // Types the keys, and returns what's then on the screen.
@@ -29,6 +38,25 @@ pub fn Screen.press(edit self, keys: Str) -> tui.Frame {
 pub fn Screen.lesson(self) -> Lesson {
   viewer = @app.viewer else panic("there's no lesson")
   viewer.lesson
+}
+
+pub fn Screen.step(self) -> Size { @lesson().steps_taken }
+
+// The rows of the boxes below the program, with single spaces, and a bar between two boxes.
+pub fn listed_rows(frame: tui.Frame) -> List<Text> { box_rows(frame, 1) }
+
+pub fn caption_text(frame: tui.Frame) -> Text { box_rows(frame, 2).join(" ") }
+
+fn box_rows(frame: tui.Frame, index: Size) -> List<Text> {
+  var rows = List<Text>(), boxes_above = 0
+  for line in frame.text().lines() {
+    if line.starts_with("╰") { boxes_above += 1 }
+    if boxes_above == index and line.starts_with("│") {
+      rows.push(line.replace("││", "|").replace("│", "").words().list().join(" "))
+    }
+  }
+
+  rows.filter(row => row is not "" | "|")
 }
 
 // The text in reverse video inside the program's panel, with a bar between pieces.
