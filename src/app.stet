@@ -2,8 +2,9 @@
 import tasks
 import extra/tui
 import ./demands { DemandId }
+import ./folds { Change, Folds }
 import ./lesson { Lesson, Stage }
-import ./outline { Entry, EntryId }
+import ./outline { EntryId }
 import ./solver { Side }
 import ./source { Mistake }
 import ./syntax { PartId }
@@ -34,7 +35,7 @@ pub fn App.load(edit self, program: Str) {
 // Stays in the editor if the program has a mistake.
 pub fn App.start_lesson(edit self) {
   lesson = Lesson.new(@editor.text()) catch _ { return }
-  @viewer = Viewer { lesson, entries: outline.entries(lesson.program) }
+  @viewer = Viewer { lesson, folds: Folds.new(outline.entries(lesson.program)) }
 }
 
 // What the user is looking at, within one step.
@@ -54,7 +55,7 @@ const move_limits = tasks.Limits { cpu: :total(5s), memory: 512 << 20 }
 
 pub type Viewer {
   pub readonly lesson: Lesson,
-  pub readonly entries: List<Entry>,
+  pub readonly folds: Folds,
   pub readonly focus: Focus = :step,
   // The outline is on the screen whenever there's a pick.
   pub readonly pick: Pick? = none,
@@ -63,7 +64,7 @@ pub type Viewer {
 }
 
 pub fn Viewer.move(edit self, move: Move) {
-  @lesson = tasks.isolated(limits: move_limits, () => moved(@lesson, move)) catch stop {
+  @lesson = tasks.isolated(limits: move_limits, () => moved(@lesson, @folds, move)) catch stop {
     if stop.reason is :panic { panic("a bug stopped a move") }
     @shortfall = :refused
     return
@@ -74,13 +75,19 @@ pub fn Viewer.move(edit self, move: Move) {
   @shortfall = if move == :end and not @lesson.is_over() { :paused } else { none }
 }
 
-fn moved(before: Lesson, move: Move) -> Lesson {
+fn moved(before: Lesson, folds: Folds, move: Move) -> Lesson {
   var lesson = before
   match move {
-    :forward => lesson.forward()
-    :back => lesson.back()
+    :forward => {
+      lesson.forward()
+      lesson.forward_until(step => folds.is_stop(step))
+    }
+    :back => lesson.back(step => folds.is_stop(step))
     :restart => lesson.restart()
-    :stage(stage) => lesson.go_to_stage(stage)
+    :stage(stage) => {
+      lesson.go_to_stage(stage)
+      lesson.forward_until(step => folds.is_stop(step))
+    }
     :demand(demand) => lesson.go_to_demand(demand)
     :end => lesson.skip_to_end()
   }
@@ -130,10 +137,12 @@ pub fn Viewer.toggle_outline(edit self) {
 
 // The definition that's picked, if the outline is shown and has any.
 pub fn Viewer.picked(self) -> EntryId? {
-  if @entries.is_empty() { none } else { @pick?.row }
+  if @folds.entries.is_empty() { none } else { @pick?.row }
 }
 
 pub fn Viewer.browse_outline(edit self, rows: Int) {
   row = @picked() else return
-  @pick = Pick { row: (row + rows).clamp(0, @entries.size - 1), is_lit: true }
+  @pick = Pick { row: (row + rows).clamp(0, @folds.entries.size - 1), is_lit: true }
 }
+
+pub fn Viewer.refold(edit self, change: Change) { @folds.apply(change) }

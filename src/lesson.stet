@@ -61,6 +61,12 @@ pub fn Lesson.current_demand(self) -> DemandId? {
   }
 }
 
+// The part that the latest step was about.
+pub fn Lesson.subject(self) -> PartId? {
+  if @event is :named(part) { return part }
+  @solver.demands[try @current_demand()].subject
+}
+
 pub fn Lesson.is_over(self) -> Bool { @event is :answer or @chains is not none }
 
 // Does nothing after the last step.
@@ -85,11 +91,24 @@ pub fn Lesson.restart(edit self) {
   self = Lesson { program: @program, solver: Solver.new(@program.parts.size, @solver.demands) }
 }
 
-// Does nothing before the first step.
-pub fn Lesson.back(edit self) {
-  goal = @steps_taken - 1
+// Stays here if this step is the goal, and stops at the last step if none is.
+pub fn Lesson.forward_until(edit self, is_goal: fn(Lesson) -> Bool) {
+  while not @is_over() and not is_goal(self) { @forward() }
+}
+
+// Goes to the nearest earlier stop, or else to the start.
+pub fn Lesson.back(edit self, is_stop: fn(Lesson) -> Bool) {
+  previous = @steps_taken - 1
+  var goal = 0
   @restart()
-  while @steps_taken < goal { @forward() }
+  while @steps_taken < previous {
+    @forward()
+    if is_stop(self) { goal = @steps_taken }
+  }
+
+  if @steps_taken == goal { return }
+  @restart()
+  @forward_until(lesson => lesson.steps_taken == goal)
 }
 
 pub fn Lesson.go_to_stage(edit self, stage: Stage) {

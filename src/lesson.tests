@@ -37,7 +37,7 @@ test "a clash is the last step" {
   at_clash = copy lesson
   lesson.forward()
   expect lesson.is_same_as(at_clash) and lesson.chains is not none and lesson.current_demand() == 2
-  lesson.back()
+  lesson.back(_ => true)
   expect lesson.chains is none
 }
 
@@ -58,11 +58,11 @@ test "going back finds each step as it was" (seed: u64) {
   }
 
   for expected in reverse earlier {
-    lesson.back()
+    lesson.back(_ => true)
     expect lesson.is_same_as(expected)
   }
 
-  lesson.back()
+  lesson.back(_ => true)
   expect lesson.is_same_as(earlier[0])
 }
 

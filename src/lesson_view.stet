@@ -95,7 +95,7 @@ fn caption_of(viewer: Viewer) -> Caption {
 // A definition that was just picked in the outline is lit in place of the caption's own source.
 fn with_pick_lit(viewer: Viewer, take caption: Caption) -> Caption {
   some(Pick { row, is_lit: true }) = viewer.pick else return caption
-  span = viewer.entries[row].span_in(viewer.lesson.program)
+  span = viewer.folds.entries[row].span_in(viewer.lesson.program)
   Caption { ..caption, lights: [Light { span }], subject: none }
 }
 

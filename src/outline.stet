@@ -4,7 +4,7 @@ import ./syntax { PartId, Program }
 
 // One `let`. Its parts are those from its name to its value, and `depth` counts the definitions
 // around it.
-pub data Entry { name: PartId, value: PartId, depth: Size = 0 }
+pub data Entry { name: PartId, value: PartId, depth: Size = 0, is_folded: Bool = false }
 
 // A position in the list that `entries` returns.
 pub type EntryId = Size

@@ -8,7 +8,15 @@ import ./outline { Entry }
 import ./panes { muted }
 import ./syntax { Program }
 
-pub const keys = [("←→", "step"), ("↑↓", "pick"), ("d", "close"), ("q", "quit")]
+pub const keys = [
+  ("←→", "step"),
+  ("↑↓", "pick"),
+  ("f", "fold"),
+  ("o", "only this"),
+  ("a", "open all"),
+  ("d", "close"),
+  ("q", "quit"),
+]
 
 const title = "Definitions"
 
@@ -16,6 +24,11 @@ pub fn handle_keys(edit viewer: Viewer) {
   if ui.is_pressed(:up) { viewer.browse_outline(-1) }
   if ui.is_pressed(:down) { viewer.browse_outline(1) }
   if ui.is_pressed(:escape) { viewer.toggle_outline() }
+
+  picked = viewer.picked() else return
+  if ui.is_pressed(:char('f')) { viewer.refold(:toggle(picked)) }
+  if ui.is_pressed(:char('o')) { viewer.refold(:open_only(picked)) }
+  if ui.is_pressed(:char('a')) { viewer.refold(:open_all) }
 }
 
 pub fn show(viewer: Viewer, columns: Size) {
@@ -23,7 +36,7 @@ pub fn show(viewer: Viewer, columns: Size) {
     else return panes.rows(title, 1, 0, (_, _) => [Run { text: "There are no definitions." }])
 
   program = viewer.lesson.program
-  entries = viewer.entries
+  entries = viewer.folds.entries
   var name_columns = 0
   for entry in entries {
     name_columns = max(name_columns, tui.display_width(indented_name(program, entry, columns)))
@@ -39,6 +52,7 @@ pub fn show(viewer: Viewer, columns: Size) {
         style: Style { reverse: row == picked },
       },
       Run { text: "  {line.pad_end(line_columns)}  ", style: muted },
+      Run { text: if entry.is_folded { "folded  " } else { "open    " } },
     ] + type_so_far(viewer.lesson, entry)
   })
 }

@@ -1,5 +1,5 @@
 import ./screens {
-  Screen, caption_text, down, end, escape, left, listed_rows, lit_source, right, up,
+  Screen, caption_text, down, end, escape, home, left, listed_rows, lit_source, right, up,
 }
 
 const nested = """
@@ -13,17 +13,17 @@ const nested = """
 test "the outline has a row for each let, with its type once that's worked out" {
   var screen = Screen.at_step(nested, 42)
   expect listed_rows(screen.press("d")) == [
-    "f line 1 not worked out yet",
-    "g line 2 ?4 -> (?2, ?4), for any ?4",
-    "f line 4 not worked out yet",
+    "f line 1 open not worked out yet",
+    "g line 2 open ?4 -> (?2, ?4), for any ?4",
+    "f line 4 open not worked out yet",
   ]
   expect screen.press("").text().contains("│ f    line 1")
   expect screen.press("").text().contains("│   g  line 2")
-  expect listed_rows(screen.press(left))[1] == "g line 2 not worked out yet"
+  expect listed_rows(screen.press(left))[1] == "g line 2 open not worked out yet"
   expect listed_rows(screen.press(end)) == [
-    "f line 1 ?2 -> (?2, Int), for any ?2",
-    "g line 2 ?4 -> (?2, ?4), for any ?4",
-    "f line 4 (Bool, Int)",
+    "f line 1 open ?2 -> (?2, Int), for any ?2",
+    "g line 2 open ?4 -> (?2, ?4), for any ?4",
+    "f line 4 open (Bool, Int)",
   ]
 }
 
@@ -51,12 +51,70 @@ test "an outline with no definitions says so, and its keys do nothing" {
   var screen = Screen.at_step("fun x -> x", 2)
   frame = screen.press("d")
   expect listed_rows(frame) == ["There are no definitions."]
-  expect screen.press(each(up, down)).runs() == frame.runs()
+  expect screen.press(each(up, down, "f", "o", "a")).runs() == frame.runs()
 }
 
 test "each row of key help fits in 80 columns" {
-  (key, help) = each(("1", "d outline"), (end, "d outline"), ("d", "↑↓ pick  d close"))
+  (key, help) =
+    each(("1", "d outline"), (end, "d outline"), ("d", "f fold  o only this  a open all"))
   var screen = Screen.at_step("not 1", 0)
   text = screen.press(key).text()
   expect text.contains(help) and text.trim_end().ends_with("q quit")
+}
+
+// The steps that → stops at from the start. ← has to stop at the same ones on the way back.
+fn stops(edit screen: Screen) -> List<Size> {
+  _ = screen.press(home)
+  var steps: List<Size> = [0]
+  while not screen.lesson().is_over() {
+    _ = screen.press(right)
+    steps.push(screen.step())
+  }
+
+  for step in reverse steps[..steps.size - 1] { expect step_after(edit screen, left) == step }
+  steps
+}
+
+fn step_after(edit screen: Screen, pressed: Str) -> Size {
+  _ = screen.press(pressed)
+  screen.step()
+}
+
+fn numbers(ranges: [(Int, Int)]) -> List<Size> {
+  ranges.flat_map(((first, last)) => List.filled_by(last - first + 1, n => Size(first + n)))
+}
+
+fn folded_rows(frame: tui.Frame) -> List<Bool> {
+  listed_rows(frame).map(row => row.contains("folded"))
+}
+
+const identity = "let id x = x in (id 1, id true)"
+
+test "stepping passes over a folded definition, but for its name and how general it is" {
+  var screen = Screen.at_step(identity, 0)
+  _ = screen.press(each("dfd", "df"))
+  expect stops(edit screen) == numbers([(0, 1), (4, 11), (15, 22), (25, 40)])
+  expect ["2", "3", "1"].map(key => step_after(edit screen, key)) == [15, 25, 1]
+}
+
+test "o folds the unrelated definitions, and one inside a fold is wholly hidden" {
+  var screen = Screen.at_step(nested, 0)
+  expect folded_rows(screen.press("d{down}o")) == [false, false, true]
+  expect stops(edit screen) == numbers([(0, 12), (16, 29), (35, 51), (59, 63)])
+  expect folded_rows(screen.press("{up}f")) == [true, false, true]
+  expect stops(edit screen) == numbers([(0, 1), (12, 12), (16, 18), (35, 37), (51, 51), (59, 63)])
+}
+
+test "an inner definition keeps its own fold, until o or a opens it" {
+  var screen = Screen.at_step(nested, 0)
+  expect folded_rows(screen.press("d{down}f{up}ff")) == [false, true, false]
+  (key, folded) = each(("o", [false, false, true]), ("a", [false, false, false]))
+  expect folded_rows(screen.press(key)) == folded
+}
+
+test "folding the step that's shown leaves it as it was, until the next move" {
+  var screen = Screen.at_step(identity, 23)
+  before = screen.press("")
+  expect screen.press("dfd").runs() == before.runs()
+  expect [right, left].map(key => step_after(edit screen, key)) == [25, 22]
 }
