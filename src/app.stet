@@ -114,7 +114,9 @@ pub fn Viewer.browse(edit self, rows: Int) {
 
     @focus = if index < 0 { :step } else { :link(side, min(index, both[Int(side)].links.size - 1)) }
   } else if @current_part() is some(part) {
-    @focus = :part((part + rows).clamp(0, @lesson.named_count() - 1))
+    listed = @folds.part_rows(@lesson)
+    row = listed.find(part) else panic("the current part is always listed")
+    @focus = :part(listed[(row + rows).clamp(0, listed.size - 1)])
   }
 }
 
@@ -145,4 +147,7 @@ pub fn Viewer.browse_outline(edit self, rows: Int) {
   @pick = Pick { row: (row + rows).clamp(0, @folds.entries.size - 1), is_lit: true }
 }
 
-pub fn Viewer.refold(edit self, change: Change) { @folds.apply(change) }
+pub fn Viewer.refold(edit self, change: Change) {
+  @folds = @folds.changed(change)
+  if @focus is :part(part) and not @folds.part_rows(@lesson).has(part) { @focus = :step }
+}

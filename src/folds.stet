@@ -1,5 +1,6 @@
 // Which definitions are folded, and what that hides. A Lesson knows nothing of this, so folding
 // can't change its steps.
+import ./demands { DemandId }
 import ./lesson { Lesson }
 import ./outline { Entry, EntryId }
 import ./syntax { PartId }
@@ -40,22 +41,57 @@ fn shows_through(lesson: Lesson, name: PartId) -> Bool {
     or lesson.subject() == name and lesson.event is :named(_) | :solver_step(:generalized(_))
 }
 
+// The named parts that have a row in the list. Of a folded definition, only the name has.
+pub fn Folds.part_rows(self, lesson: Lesson) -> List<PartId> {
+  shown = @opened_at(lesson)
+  var rows = List<PartId>()
+  for part in 0..lesson.named_count() {
+    if (shown.cover(part) else part) == part { rows.push(part) }
+  }
+
+  rows
+}
+
+// One demand, or all those of the folded definition that has this name.
+pub data DemandRow { first: DemandId, last: DemandId, name: PartId? }
+
+pub fn Folds.demand_rows(self, lesson: Lesson) -> List<DemandRow> {
+  shown = @opened_at(lesson)
+  var rows = List<DemandRow>()
+  for id, demand in lesson.solver.demands[..lesson.gathered_count()] {
+    name = shown.cover(demand.subject)
+    if name is not none and rows.last()?.name == name {
+      rows[rows.size - 1].last = id
+    } else {
+      rows.push(DemandRow { first: id, last: id, name })
+    }
+  }
+
+  rows
+}
+
+// The same folds, without those that hide the lesson's latest step.
+pub fn Folds.opened_at(self, lesson: Lesson) -> Folds {
+  part = lesson.subject() else return self
+  @refolded(entry => entry.is_folded and (not entry.has(part) or shows_through(lesson, entry.name)))
+}
+
 pub type Change = toggle(EntryId) | open_only(EntryId) | open_all
 
-pub fn Folds.apply(edit self, change: Change) {
+pub fn Folds.changed(self, change: Change) -> Folds {
   match change {
     :toggle(id) => {
       name = @entries[id].name
-      @refold(entry => entry.is_folded != (entry.name == name))
+      @refolded(entry => entry.is_folded != (entry.name == name))
     }
     :open_only(id) => {
       chosen = @entries[id]
-      @refold(entry => not entry.has(chosen.name) and not chosen.has(entry.name))
+      @refolded(entry => not entry.has(chosen.name) and not chosen.has(entry.name))
     }
-    :open_all => @refold(_ => false)
+    :open_all => @refolded(_ => false)
   }
 }
 
-fn Folds.refold(edit self, is_folded: fn(Entry) -> Bool) {
-  self = Folds.new(@entries.map(entry => Entry { ..entry, is_folded: is_folded(entry) }))
+fn Folds.refolded(self, is_folded: fn(Entry) -> Bool) -> Folds {
+  Folds.new(@entries.map(entry => Entry { ..entry, is_folded: is_folded(entry) }))
 }

@@ -4,6 +4,7 @@ import extra/tui { Run, Style }
 import ./app { Pick, Viewer }
 import ./chains { Chain }
 import ./clash_narration
+import ./folds { DemandRow }
 import ./lesson { Lesson, Stage }
 import ./narration { Caption, Light }
 import ./notation
@@ -46,7 +47,7 @@ pub fn show(edit viewer: Viewer) {
       ui.row(height: :fill, () => for side in Side.all { chain(viewer, side, both[Int(side)]) })
     } else {
       ui.row(height: :fill, () => {
-        equations(lesson)
+        equations(viewer)
         parts(viewer)
       })
     }
@@ -142,10 +143,12 @@ table Status | mark: Str | color: tui.Color {
 }
 
 // Lists the demands, with the smaller equations that the current one has been split into.
-fn equations(lesson: Lesson) {
-  current = lesson.current_demand()
+fn equations(viewer: Viewer) {
+  lesson = viewer.lesson
+  listed = viewer.folds.demand_rows(lesson)
+  current = lesson.current_demand().map(id => listed.partition_point(row => row.last < id))
   pieces = pieces_of_current(lesson)
-  count = lesson.gathered_count()
+  count = listed.size
   last_before_pieces = current else max(0, count - 1)
   current_row = last_before_pieces + pieces.count(((_, status)) => status != :waiting)
   panes.rows("Equations", count + pieces.size, current_row, width: :percent(43), (row, _) => {
@@ -157,16 +160,20 @@ fn equations(lesson: Lesson) {
       )
     }
 
-    id = if row > last_before_pieces { row - pieces.size } else { row }
-    status: Status = if id == current and row == current_row {
+    index = if row > last_before_pieces { row - pieces.size } else { row }
+    DemandRow { first, last, name } = listed[index]
+    status: Status = if index == current and row == current_row {
       :current
-    } else if id < lesson.solver.demands_begun and id != current {
+    } else if last < lesson.solver.demands_begun and index != current {
       :done
     } else {
       :waiting
     }
 
-    equation_row(status, "{id + 1}", narration.demand_text(lesson, id))
+    match name {
+      some(part) => equation_row(status, "{first + 1}-{last + 1}", lesson.program.text_of(part))
+      none => equation_row(status, "{first + 1}", narration.demand_text(lesson, first))
+    }
   })
 }
 
@@ -189,12 +196,15 @@ fn equation_row(status: Status, number: Str, text: Str) -> List<Run> {
   [mark, Run { text: "{number.pad_start(3)}  ", style: muted }] + panes.with_unknowns(text, style)
 }
 
-// Lists each part that has been named, with what's known of its type.
+// Lists each named part that isn't hidden, with what's known of its type.
 fn parts(viewer: Viewer) {
   lesson = viewer.lesson
   current = viewer.current_part()
   name_columns = "?{lesson.program.parts.size} ".size
-  panes.rows("Parts and their types", lesson.named_count(), current else 0, (part, columns) => {
+  listed = viewer.folds.part_rows(lesson)
+  current_row = listed.partition_point(part => part < (current else 0))
+  panes.rows("Parts and their types", listed.size, current_row, (row, columns) => {
+    part = listed[row]
     snippet = narration.snippet(lesson.program, lesson.program.parts[part].span)
     is_changed = has_just_changed(lesson, part)
     type_style = if is_changed { Style { color: :green, bold: true } } else { Style {} }

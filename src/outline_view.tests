@@ -118,3 +118,27 @@ test "folding the step that's shown leaves it as it was, until the next move" {
   expect screen.press("dfd").runs() == before.runs()
   expect [right, left].map(key => step_after(edit screen, key)) == [25, 22]
 }
+
+test "a folded definition has one row of equations, and only its name among the parts" {
+  var screen = Screen.at_step(identity, 0)
+  expect listed_rows(screen.press("dfd3"))[..2]
+    == ["▶1-3 id | ?1 id : ?2 -> ?2, for any ?2", "4 ?4 = a copy of ?1 | ?4 id : ?4"]
+  expect caption_text(screen.press(down)).contains("what's known of ?4 ")
+  expect caption_text(screen.press(up)).contains("what's known of ?1 ")
+  expect listed_rows(screen.press(right))[0].starts_with("✓1-3 id |")
+  expect listed_rows(screen.press("2"))[0].starts_with("1-3 id |")
+}
+
+test "only what hides the current step is shown open" {
+  var screen = Screen.at_step(nested, 42)
+  inner_folded = screen.press("d{down}fd")
+  expect listed_rows(inner_folded)[0].starts_with("▶1-5 g |")
+  expect screen.press("dfd").runs() == inner_folded.runs()
+}
+
+test "a picked part is let go when it's folded away" {
+  var screen = Screen.at_step(identity, 25)
+  expect caption_text(screen.press(down)).starts_with("`x` : ?2")
+  frame = screen.press("dfd")
+  expect screen.press("3").runs() == frame.runs()
+}
