@@ -44,7 +44,14 @@ pub type Focus = step | part(PartId) | link(Side, Size)
 // The outline's picked row, and whether its definition is lit.
 pub data Pick { row: EntryId = 0, is_lit: Bool = false }
 
-pub type Move = forward | back | restart | stage(Stage) | demand(DemandId) | end
+pub type Move =
+  | forward
+  | back
+  | restart
+  | stage(Stage)
+  | demand(DemandId)
+  | definition(EntryId)
+  | end
 
 // Why a move didn't get where it was going. One that's refused leaves the lesson as it was.
 pub type Shortfall = paused | refused
@@ -64,19 +71,24 @@ pub type Viewer {
 }
 
 pub fn Viewer.move(edit self, move: Move) {
-  @lesson = tasks.isolated(limits: move_limits, () => moved(@lesson, @folds, move)) catch stop {
+  (@lesson, @folds) = tasks.isolated(
+    limits: move_limits,
+    () => moved(@lesson, @folds, move),
+  ) catch stop {
     if stop.reason is :panic { panic("a bug stopped a move") }
     @shortfall = :refused
     return
   }
 
   @focus = :step
+  if move is :definition(_) { @pick = none }
   if edit @pick is some(pick) { pick.is_lit = false }
   @shortfall = if move == :end and not @lesson.is_over() { :paused } else { none }
 }
 
-fn moved(before: Lesson, folds: Folds, move: Move) -> Lesson {
-  var lesson = before
+// The folds that a move opens are part of its result, so one that's refused opens none.
+fn moved(before: Lesson, folds_before: Folds, move: Move) -> (Lesson, Folds) {
+  var lesson = before, folds = folds_before
   match move {
     :forward => {
       lesson.forward()
@@ -88,11 +100,21 @@ fn moved(before: Lesson, folds: Folds, move: Move) -> Lesson {
       lesson.go_to_stage(stage)
       lesson.forward_until(step => folds.is_stop(step))
     }
-    :demand(demand) => lesson.go_to_demand(demand)
+    :demand(demand) => {
+      lesson.go_to_demand(demand)
+      folds = folds.opened_at(lesson)
+    }
+    :definition(id) => {
+      folds = folds.changed(:open_around(id))
+      lesson.go_to_stage(:solving)
+      lesson.forward_until(
+        step => step.subject() is some(part) and folds.entries[id].has(part) and folds.is_stop(step)
+      )
+    }
     :end => lesson.skip_to_end()
   }
 
-  lesson
+  (lesson, folds)
 }
 
 // The part to keep in view, if any has been named.

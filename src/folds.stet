@@ -76,7 +76,7 @@ pub fn Folds.opened_at(self, lesson: Lesson) -> Folds {
   @refolded(entry => entry.is_folded and (not entry.has(part) or shows_through(lesson, entry.name)))
 }
 
-pub type Change = toggle(EntryId) | open_only(EntryId) | open_all
+pub type Change = toggle(EntryId) | open_only(EntryId) | open_around(EntryId) | open_all
 
 pub fn Folds.changed(self, change: Change) -> Folds {
   match change {
@@ -87,6 +87,10 @@ pub fn Folds.changed(self, change: Change) -> Folds {
     :open_only(id) => {
       chosen = @entries[id]
       @refolded(entry => not entry.has(chosen.name) and not chosen.has(entry.name))
+    }
+    :open_around(id) => {
+      name = @entries[id].name
+      @refolded(entry => entry.is_folded and not entry.has(name))
     }
     :open_all => @refolded(_ => false)
   }

@@ -14,6 +14,7 @@ pub const keys = [
   ("f", "fold"),
   ("o", "only this"),
   ("a", "open all"),
+  ("Enter", "go"),
   ("d", "close"),
   ("q", "quit"),
 ]
@@ -29,6 +30,7 @@ pub fn handle_keys(edit viewer: Viewer) {
   if ui.is_pressed(:char('f')) { viewer.refold(:toggle(picked)) }
   if ui.is_pressed(:char('o')) { viewer.refold(:open_only(picked)) }
   if ui.is_pressed(:char('a')) { viewer.refold(:open_all) }
+  if ui.is_pressed(:enter) { viewer.move(:definition(picked)) }
 }
 
 pub fn show(viewer: Viewer, columns: Size) {

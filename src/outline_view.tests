@@ -51,12 +51,12 @@ test "an outline with no definitions says so, and its keys do nothing" {
   var screen = Screen.at_step("fun x -> x", 2)
   frame = screen.press("d")
   expect listed_rows(frame) == ["There are no definitions."]
-  expect screen.press(each(up, down, "f", "o", "a")).runs() == frame.runs()
+  expect screen.press(each(up, down, "f", "o", "a", "\r")).runs() == frame.runs()
 }
 
 test "each row of key help fits in 80 columns" {
   (key, help) =
-    each(("1", "d outline"), (end, "d outline"), ("d", "f fold  o only this  a open all"))
+    each(("1", "d outline"), (end, "d outline"), ("d", "f fold  o only this  a open all  Enter go"))
   var screen = Screen.at_step("not 1", 0)
   text = screen.press(key).text()
   expect text.contains(help) and text.trim_end().ends_with("q quit")
@@ -141,4 +141,56 @@ test "a picked part is let go when it's folded away" {
   expect caption_text(screen.press(down)).starts_with("`x` : ?2")
   frame = screen.press("dfd")
   expect screen.press("3").runs() == frame.runs()
+}
+
+test "Enter puts the outline away, and goes to where a definition begins to be solved" {
+  var screen = Screen.at_step(nested, each(0, 63))
+  frame = screen.press("d{down}{down}\r")
+  expect screen.step() == 52 and frame.text().contains("Equations")
+}
+
+test "Enter opens the definitions around the picked one, but none inside it" {
+  var screen = Screen.at_step(nested, 0)
+  expect step_after(edit screen, "d{down}o{up}f{down}\r") == 38
+  expect folded_rows(screen.press("d")) == [false, false, true]
+  expect step_after(edit screen, "f{down}f{up}\r") == 42
+  expect folded_rows(screen.press("d")) == [false, true, true]
+}
+
+test "a chain leads into a folded definition, which Enter on its link opens" {
+  var screen = Screen.at_step("let inc x = x + 1 in inc true", 31)
+  clash = screen.press("")
+  expect screen.press("{home}dfd{end}").runs() == clash.runs()
+  expect folded_rows(screen.press("{down}\rd")) == [true]
+  expect lit_source(screen.press("d{end}{down.repeat(4)}")) == "+"
+  expect ["\r", right].map(key => step_after(edit screen, key)) == [23, 24]
+  expect folded_rows(screen.press("d")) == [false]
+}
+
+const sorting = """
+  let rec map f xs =
+    if empty xs then [] else f (head xs) :: map f (tail xs) in
+  let rec insert x xs =
+    if empty xs then [x]
+    else if x < head xs then x :: xs
+    else head xs :: insert x (tail xs) in
+  let rec sort xs =
+    if empty xs then [] else insert (head xs) (sort (tail xs)) in
+  let double n = n * 2 in
+  sort (map double [3, 1, 2])
+  """
+
+test "one definition of a sort is taught, with the others taken as given" {
+  var screen = Screen.at_step(sorting, 0)
+  expect step_after(edit screen, "d{down}o\r") == 228
+  for step in 229..=283 { expect step_after(edit screen, right) == step }
+  expect caption_text(screen.press("")).starts_with("`insert` : Int -> [Int] -> [Int] ")
+  for step in [320, 327, 328] { expect step_after(edit screen, right) == step }
+  expect step_after(edit screen, end) == 355
+  expect listed_rows(screen.press("d")) == [
+    "map line 1 folded (?11 -> ?12) -> [?11] -> [?12], for any ?11 and ?12",
+    "insert line 3 open Int -> [Int] -> [Int]",
+    "sort line 7 folded [Int] -> [Int]",
+    "double line 9 folded Int -> Int",
+  ]
 }
