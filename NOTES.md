@@ -41,5 +41,6 @@ None.
 - A definition that's shown open because it hides the current step is still folded, in the outline and for stepping.
 - A picked part or link is kept while the outline is shown, unless a fold takes that part out of the list.
 - Nothing hides a clash, so Enter on a link whose step is the clash itself opens nothing.
-- "Working it out also made" lists every such name, outermost first, even if there are more than five. That includes one that a later name hides, and one whose type changed only beyond its `…`. This caption may take the lists' room too, and is only cut short if that isn't enough.
+- "Working it out also made" lists every such name, outermost first, even if there are more than five. That includes one that a later name hides, and one whose type changed only beyond its `…`.
+- The types in that sentence share about 400 characters, and each gets at least 40. Its caption may take the lists' room too, and is only cut short if the window can't hold it.
 - `# given` may have spaces around it, and its `let` may be indented. `#given`, `# Given` and a line that starts with `(let` don't count.

@@ -4,6 +4,7 @@ import ./demands { DemandId }
 import ./lesson { Lesson }
 import ./outline { Entry, EntryId }
 import ./syntax { PartId }
+import ./types { TypeId }
 
 pub type Folds {
   pub readonly entries: List<Entry>,
@@ -74,6 +75,25 @@ pub fn Folds.demand_rows(self, lesson: Lesson) -> List<DemandRow> {
 pub fn Folds.opened_at(self, lesson: Lesson) -> Folds {
   part = lesson.subject() else return self
   @refolded(entry => entry.is_folded and (not entry.has(part) or shows_through(lesson, entry.name)))
+}
+
+// At a folded definition's last stop, the names around it whose types it changed. A type reads
+// differently just when one of its unknowns has been solved.
+pub fn Folds.changed_names(self, lesson: Lesson) -> List<PartId> {
+  :solver_step(:generalized(id)) = lesson.event else return []
+  all = lesson.solver.demands
+  entry =
+    @entries.first_where(each => each.is_folded and each.name == all[id].subject) else return []
+  :general_except(around) = all[id].need else panic("only a definition is generalized")
+
+  var solved = Set<TypeId>()
+  for worked in lesson.solver.worked {
+    if worked.outcome is :solved(_, unknown) and entry.has(all[worked.equation.demand].subject) {
+      solved.add(unknown)
+    }
+  }
+
+  lesson.solver.graph.those_containing(around, solved)
 }
 
 pub type Change = toggle(EntryId) | open_only(EntryId) | open_around(EntryId) | open_all

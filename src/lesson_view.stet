@@ -34,13 +34,17 @@ const clash_keys = [
   ("q", "quit"),
 ]
 
+// The header, the key help and the caption's border.
+const framing_rows = 4
+
 pub fn show(edit viewer: Viewer) {
   handle_keys(edit viewer)
   ui.with_size((columns, rows) => {
     lesson = viewer.lesson
     caption = caption_of(viewer)
     header(lesson)
-    panes.source(lesson.program.source, with_pick_lit(viewer, caption), columns, max(1, rows / 4))
+    source_rows =
+      panes.source(lesson.program.source, with_pick_lit(viewer, caption), columns, max(1, rows / 4))
     if viewer.pick is not none {
       outline_view.show(viewer, columns)
     } else if lesson.chains is some(both) {
@@ -53,7 +57,8 @@ pub fn show(edit viewer: Viewer) {
     }
 
     border_style = if lesson.chains is none { Style {} } else { Style { color: :red } }
-    panes.caption(step_title(viewer), caption, columns, rows / 3, border_style)
+    max_rows = if caption.may_grow { max(0, rows - source_rows - framing_rows) } else { rows / 3 }
+    panes.caption(step_title(viewer), caption, columns, max_rows, border_style)
     key_help(viewer)
   })
 }
@@ -89,7 +94,7 @@ fn caption_of(viewer: Viewer) -> Caption {
   if viewer.focus is :part(part) {
     narration.of_part(lesson, part)
   } else {
-    narration.of_step(lesson)
+    narration.with_changes(lesson, narration.of_step(lesson), viewer.folds.changed_names(lesson))
   }
 }
 

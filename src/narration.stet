@@ -13,10 +13,22 @@ pub type Role = cause | side(Side)
 
 pub data Light { span: Span, role: Role = :cause }
 
-// `subject` is the part whose type the first light makes a demand of.
-pub data Caption { headline: Text, detail: Text, lights: List<Light> = [], subject: Span? = none }
+// `subject` is the part whose type the first light makes a demand of. A caption that `may_grow`
+// takes the lists' room before it's cut short.
+pub data Caption {
+  headline: Text,
+  detail: Text,
+  lights: List<Light> = [],
+  subject: Span? = none,
+  may_grow: Bool = false,
+}
 
 const max_quote_columns = 32
+
+// The types of the changed names share about this many bytes, so that long ones leave room for
+// every name.
+const changes_size = 400
+const min_change_size = 40
 
 pub fn of_step(lesson: Lesson) -> Caption {
   match lesson.event {
@@ -35,6 +47,19 @@ pub fn of_step(lesson: Lesson) -> Caption {
     :solver_step(:copied(id, swaps)) => of_copy(lesson, id, swaps)
     :answer => of_answer(lesson)
   }
+}
+
+// Adds what a folded definition did to these names. No other stop tells of it, so this doesn't use
+// `listed`, which would leave some out.
+pub fn with_changes(lesson: Lesson, take caption: Caption, names: [PartId]) -> Caption {
+  var changes = names.map(name => {
+    cut_at = (changes_size / names.size).clamp(min_change_size, notation.readable_size)
+    "{quote(lesson.program, name)} : {notation.solved(lesson.solver.graph, name, cut_at)}"
+  })
+
+  last = changes.pop() else return caption
+  all = if changes.is_empty() { last } else { "{changes.join(", ")} and {last}" }
+  Caption { ..caption, detail: "{caption.detail}\nWorking it out also made {all}.", may_grow: true }
 }
 
 // Describes a part that the user has picked.

@@ -4,7 +4,7 @@ import ./types { Head, Kind, TypeId, Types }
 
 // A type's text can be exponentially longer than its graph, and no line could show it all. So once
 // this many bytes are written, what's left of it is written as "…".
-const readable_size = 200
+pub const readable_size = 200
 
 // An outline has to share its line, so beyond this size it loses its outer levels.
 const outline_size = 80

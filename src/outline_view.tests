@@ -194,3 +194,42 @@ test "one definition of a sort is taught, with the others taken as given" {
     "double line 9 folded Int -> Int",
   ]
 }
+
+test "a folded definition's last stop says what it settled outside itself" {
+  var screen = Screen.at_step("fun n -> let add x = n + x in add 1", 23)
+  usual = "`add` : Int -> Int No unknown is left, so every use has just this type."
+  expect caption_text(screen.press("dfd{right}")) == "{usual} Working it out also made `n` : Int."
+  expect screen.step() == 30 and caption_text(screen.press("dfd")) == usual
+}
+
+test "it adds nothing if it settled nothing" {
+  var screen = Screen.at_step("fun label -> let tag x = (label, x) in (tag 1, label + 1)", 36)
+  before = caption_text(screen.press(""))
+  expect before.starts_with("`tag` :") and caption_text(screen.press("dfd")) == before
+}
+
+// What's said to have been made by a folded definition that has the program's first equation.
+fn also_made(program: Str) -> Text {
+  var screen = Screen.at_step(program, 0)
+  caption_text(screen.press("dfd3")).cut_text("Working it out also made ").1 else ""
+}
+
+test also_made {
+  "fun a b c -> let same = a == c in 1"                   => "`c` : ?1."
+  "fun x -> let rec f y = f x in 1"                       => ""
+  "fun x -> let f y = (let z = not x in y + 1) in 1"      => "`x` : Bool."
+  "fun a b c d e f -> let n = a + b + c + d + e + f in 1" => "`a` : Int, `b` : Int, `c` : Int, `d` : Int, `e` : Int and `f` : Int."
+}
+
+test "an unfinished let rec is announced, and so is a name that a later one hides" {
+  var screen = Screen.at_step("let rec f x = (f == x, fun f -> let y = x 1 in y) in f", 0)
+  var frame = screen.press("d{down}fd")
+  while not caption_text(frame).starts_with("`y` :") { frame = screen.press(right) }
+  expect caption_text(frame).ends_with("also made `f` : Int -> ?7 and `x` : Int -> ?7.")
+}
+
+test "long types don't push a changed name out of the caption" {
+  long = "(1, ".repeat(50) + "1" + ")".repeat(50)
+  said = also_made("fun a b c z -> let all = (z + 1, [{long}, a, b, c]) in 1")
+  expect said.ends_with(" and `z` : Int.")
+}

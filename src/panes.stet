@@ -61,8 +61,9 @@ fn clipped(runs: [Run], columns: Size) -> List<Run> {
 type SourceRow { line_number: Int?, start: Size, runs: List<Run> }
 
 // The program with its line numbers. If it doesn't fit, just the rows nearest to what's lit are
-// shown, so that both sides of a clash are in view however far apart they are.
-pub fn source(text: Str, caption: Caption, columns: Size, max_rows: Size) {
+// shown, so that both sides of a clash are in view however far apart they are. Returns the box's
+// height.
+pub fn source(text: Str, caption: Caption, columns: Size, max_rows: Size) -> Size {
   digit_count = "{text.count("\n") + 1}".size
   all = source_rows(text, light_ranges(caption), max(1, columns - 2 * border - digit_count - 2))
   spans = if caption.subject is some(subject) {
@@ -83,6 +84,8 @@ pub fn source(text: Str, caption: Caption, columns: Size, max_rows: Size) {
       [Run { text: "{number.pad_start(digit_count)}{mark} ", style: muted }] + row.runs
     })
   })
+
+  shown.size + border
 }
 
 fn source_rows(text: Str, ranges: [StyledRange], columns: Size) -> List<SourceRow> {

@@ -205,6 +205,21 @@ pub fn Types.nodes_in(self, root: TypeId) -> Set<TypeId> {
   found
 }
 
+// The roots that contain any of `ids`. Many can share one huge type, which is only searched once.
+pub fn Types.those_containing(self, roots: [TypeId], ids: Set<TypeId>) -> List<TypeId> {
+  var answers = Map<TypeId, Bool>(), route = copy roots
+  while route.last() is some(id) {
+    if @nodes[id].children.first_where(child => not answers.has(child)) is some(child) {
+      route.push(child)
+    } else {
+      answers[id] = ids.has(id) or @nodes[id].children.any(child => answers[child])
+      _ = route.pop()
+    }
+  }
+
+  roots.filter(root => answers[root])
+}
+
 // Makes `unknown` stand for `solution`. Returns false, and changes nothing, if the solution
 // contains the unknown.
 pub fn Types.solve(edit self, unknown: TypeId, solution: TypeId) -> Bool {
