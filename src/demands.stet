@@ -203,7 +203,7 @@ fn Gatherer.clause(edit self, rule: Rule, clause: Clause, take pattern: Pattern)
 }
 
 fn Gatherer.local(edit self, part: PartId, definition: Definition, body: PartId) {
-  Definition { is_recursive, name, parameters, value } = definition
+  Definition { is_recursive, name, parameters, value, .. } = definition
   outer_size = @scope.size
   if is_recursive { @bind(name, :recursive_use) }
   pattern = @function(parameters, value)

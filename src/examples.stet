@@ -9,6 +9,7 @@ pub table Example | title: Str                                | program: Str {
   parameter       | "A parameter has just one type"           | "fun id ->\n  (id 1, id true)"
   partly_general  | "A definition that's only partly general" | partly
   self_call       | "A type can't contain itself"             | "fun x -> x x"
+  given           | "A sort, with helpers taken as given"     | sorting
 }
 
 const mapping = """
@@ -29,4 +30,19 @@ const partly = """
   fun label ->
     let tag x = (label, x) in
     (tag 1, tag true)
+  """
+
+const sorting = """
+  # given
+  let rec map f xs =
+    if empty xs then [] else f (head xs) :: map f (tail xs) in
+  let rec insert x xs =
+    if empty xs then [x]
+    else if x < head xs then x :: xs
+    else head xs :: insert x (tail xs) in
+  let rec sort xs =
+    if empty xs then [] else insert (head xs) (sort (tail xs)) in
+  # given
+  let double n = n * 2 in
+  sort (map double [3, 1, 2])
   """

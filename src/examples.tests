@@ -20,4 +20,5 @@ test ending {
   :parameter      => "clash"
   :partly_general => "?1 -> ((?1, Int), (?1, Bool))"
   :self_call      => "contains itself"
+  :given          => "[Int]"
 }

@@ -15,11 +15,11 @@ pub fn Entry.span_in(self, program: Program) -> Span {
   program.parts[@name].span.through(program.parts[@value].span)
 }
 
-// Returns the definitions in source order.
+// Returns the definitions in source order, with the given ones folded.
 pub fn entries(program: Program) -> List<Entry> {
   var found = program.parts.filter_map(part => {
     :local(definition, _) = part.form else return none
-    some(Entry { name: definition.name, value: definition.value })
+    some(Entry { name: definition.name, value: definition.value, is_folded: definition.is_given })
   })
 
   found.sort_by(entry => entry.name)

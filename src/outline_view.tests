@@ -1,5 +1,5 @@
 import ./screens {
-  Screen, caption_text, down, end, escape, home, left, listed_rows, lit_source, right, up,
+  Screen, caption_text, down, end, escape, home, left, listed_rows, lit_source, right, run, up,
 }
 
 const nested = """
@@ -232,4 +232,21 @@ test "long types don't push a changed name out of the caption" {
   long = "(1, ".repeat(50) + "1" + ")".repeat(50)
   said = also_made("fun a b c z -> let all = (z + 1, [{long}, a, b, c]) in 1")
   expect said.ends_with(" and `z` : Int.")
+}
+
+const given = "# given\nlet bad x = x + true in\nlet one = 1 in\nbad one"
+
+test "a given definition starts folded, and its clash is still a stop" {
+  var screen = Screen.at_step(given, 0)
+  expect stops(edit screen) == numbers([(0, 1), (6, 12), (20, 27), (31, 31)])
+  expect step_after(edit screen, each("3", "d{down}\r")) == 31
+  expect screen.press("").text().contains("Why Bool?")
+}
+
+test "each new lesson starts with just the given definitions folded" {
+  var screen = Screen.at_step(given, 0)
+  expect folded_rows(screen.press("d")) == [true, false]
+  expect folded_rows(screen.press("{down}o")) == [true, false]
+  expect folded_rows(screen.press("{up}o")) == [false, true]
+  expect folded_rows(screen.press("e{run}d")) == [true, false]
 }

@@ -23,7 +23,7 @@ fn sample_of(program: Program, part: PartId) -> Sample {
       sample_of(program, yes.part),
       sample_of(program, no.part),
     )
-    :local(Definition { is_recursive, name, parameters, value }, body) => :local(
+    :local(Definition { is_recursive, name, parameters, value, .. }, body) => :local(
       is_recursive,
       program.text_of(name),
       names(program, parameters),

@@ -25,7 +25,13 @@ pub data Operation { operator: Operator, symbol_span: Span, left: PartId, right:
 pub data Clause { span: Span, part: PartId }
 
 // `name` and `parameters` are parts whose form is `new_name`.
-pub data Definition { is_recursive: Bool, name: PartId, parameters: List<PartId>, value: PartId }
+pub data Definition {
+  is_recursive: Bool,
+  name: PartId,
+  parameters: List<PartId>,
+  value: PartId,
+  is_given: Bool,
+}
 
 pub type Form =
   | number
@@ -53,13 +59,13 @@ pub fn Program.text_of(self, part: PartId) -> Str { @parts[part].span.text_in(@s
 
 // Fails with a Mistake.
 pub fn parse(source: Str) -> Program {
-  var parser = Parser { tokens: tokens.split(source) }
+  var parser = Parser { source, tokens: tokens.split(source) }
   _ = parser.expression()
   if parser.peek().kind != :end { fail parser.unexpected("the end of the program") }
   Program { source, parts: parser.parts }
 }
 
-type Parser { tokens: List<Token>, position: Size = 0, parts: List<Part> = [] }
+type Parser { source: Str, tokens: List<Token>, position: Size = 0, parts: List<Part> = [] }
 
 fn Parser.expression(edit self, min_level: Int = 0) -> PartId {
   var left = @operand()
@@ -74,7 +80,7 @@ fn Parser.expression(edit self, min_level: Int = 0) -> PartId {
 
 fn Parser.operand(edit self) -> PartId {
   start = @peek().span
-  if @eat("let") { return @add(@local(), start) }
+  if @eat("let") { return @add(@local(start), start) }
   if @eat("fun") { return @add(@function(), start) }
   if @is_at("if") {
     return @add(:choice(@clause("if"), @clause("then"), @clause("else")), start)
@@ -85,14 +91,23 @@ fn Parser.operand(edit self) -> PartId {
   function
 }
 
-fn Parser.local(edit self) -> Form {
+fn Parser.local(edit self, keyword: Span) -> Form {
+  is_given = is_below_given(@source, keyword)
   is_recursive = @eat("rec")
   name = @new_name() else fail @unexpected("a name to define")
   parameters = @parameters()
   @skip("=")
   value = @expression()
   @skip("in")
-  :local(Definition { is_recursive, name, parameters, value }, @expression())
+  :local(Definition { is_recursive, name, parameters, value, is_given }, @expression())
+}
+
+// Whether a word is the first on its line, and the line above holds only `# given`.
+fn is_below_given(source: Str, word: Span) -> Bool {
+  earlier = source[..word.start].trim_end()
+  if source[earlier.size..word.start].count("\n") != 1 { return false }
+  (_, last_line) = earlier.cut_last('\n')
+  (last_line else earlier).trim() == "# given"
 }
 
 fn Parser.function(edit self) -> Form {
