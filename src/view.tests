@@ -1,13 +1,15 @@
 // These tests type into the whole view, with no terminal.
 import random
 import extra/tui
-import ./app { Focus }
+import ./app { Focus, Pick }
 import ./clash_narration
 import ./demands { DemandId }
 import ./exercises
 import ./lesson { Lesson }
 import ./samples
-import ./screens { Screen, down, end, left, lit_source, open, right, run, undo, up }
+import ./screens {
+  Screen, caption_text, down, end, home, left, lit_source, open, right, run, undo, up,
+}
 import ./source { Span }
 import ./syntax { PartId }
 
@@ -275,6 +277,50 @@ test "going back shows each step just as it was drawn the first time" (seed: u64
 test "going back draws the same in list recursions that have slips" {
   var rng = random.new(each(0..8))
   check_going_back(edit rng, exercises.with_slips(edit rng).natural_source())
+}
+
+const folding_keys = ["d", "d", "f", "f", "o", "a", "dfd", "dod"]
+
+test "with the same folds a step looks the same however it's reached, on a screen of any size" (
+  seed: u64,
+  columns: Extent,
+  rows: Extent,
+) {
+  var rng = random.new(seed)
+  program = samples.sample(edit rng).natural_source()
+  var screen = Screen.new(program, if rng.chance(0.5) { (80, 24) } else { (columns, rows / 2) })
+  var first_seen = Map<(Size, List<Bool>, Focus, Pick?), tui.Frame>()
+  _ = screen.press(run)
+  for _ in 0..60 {
+    keys = if rng.chance(0.3) { folding_keys[..] } else { lesson_keys[..] }
+    frame = screen.press(keys[rng.below(keys.size)])
+    viewer = screen.app.viewer else panic("there's no lesson")
+    folded = viewer.folds.entries.map(entry => entry.is_folded)
+    expect first_seen.get_or_insert((screen.step(), folded, viewer.focus, viewer.pick), frame)
+        .runs()
+      == frame.runs()
+  }
+
+  _ = screen.press("e")
+  expect screen.app.viewer is none and screen.app.editor.text() == program
+}
+
+test "folding changes no stop's lights, and only adds to its caption" (seed: u64) {
+  var rng = random.new(seed)
+  var screen = Screen.new(samples.sample(edit rng).natural_source(), (100, 60))
+  var frames: List<tui.Frame> = [screen.press(run)]
+  while not screen.lesson().is_over() { frames.push(screen.press(right)) }
+
+  _ = screen.press(
+    "{home}d{down.repeat(rng.below(3))}f{down.repeat(rng.between(1, 3))}{samples.pick(edit rng, ["", "f"])}d"
+  )
+  while not screen.lesson().is_over() {
+    frame = screen.press(right)
+    unfolded = frames[screen.step()]
+    expect marks(frame) == marks(unfolded)
+    expect caption_text(frame).starts_with(caption_text(unfolded))
+    if screen.lesson().chains is not none { expect frame.runs() == unfolded.runs() }
+  }
 }
 
 const editor_keys = [
