@@ -4,7 +4,7 @@ import extra/tui
 import ./demands { DemandId }
 import ./folds { Change, Folds }
 import ./lesson { Lesson, Stage }
-import ./outline { EntryId }
+import ./outline { Entry, EntryId }
 import ./solver { Side }
 import ./source { Mistake }
 import ./syntax { PartId }
@@ -88,6 +88,10 @@ pub fn Viewer.move(edit self, move: Move) {
 
 // The folds that a move opens are part of its result, so one that's refused opens none.
 fn moved(before: Lesson, folds_before: Folds, move: Move) -> (Lesson, Folds) {
+  // End may pause on a hidden step. That going back finds a stop again is only tested.
+  claim move is :end | :back or result.1.shows(result.0)
+  claim move is :demand(_) | :definition(_) or identical(result.1, folds_before)
+
   var lesson = before, folds = folds_before
   match move {
     :forward => {
@@ -106,15 +110,21 @@ fn moved(before: Lesson, folds_before: Folds, move: Move) -> (Lesson, Folds) {
     }
     :definition(id) => {
       folds = folds.changed(:open_around(id))
-      lesson.go_to_stage(:solving)
-      lesson.forward_until(
-        step => step.subject() is some(part) and folds.entries[id].has(part) and folds.is_stop(step)
-      )
+      go_to_definition(edit lesson, folds, folds.entries[id])
     }
     :end => lesson.skip_to_end()
   }
 
   (lesson, folds)
+}
+
+// Goes to a definition's first stop in solving, or to the clash if that comes first.
+fn go_to_definition(edit lesson: Lesson, folds: Folds, entry: Entry) {
+  claim folds.shows(lesson)
+
+  lesson.go_to_stage(:solving)
+  lesson.forward_until(step => step.subject() is some(part) and entry.has(part))
+  lesson.forward_until(step => folds.is_stop(step))
 }
 
 // The part to keep in view, if any has been named.
@@ -170,6 +180,9 @@ pub fn Viewer.browse_outline(edit self, rows: Int) {
 }
 
 pub fn Viewer.refold(edit self, change: Change) {
+  // Folding never moves the lesson, or changes its types or its chains.
+  claim identical(@lesson, old @lesson)
+
   @folds = @folds.changed(change)
   if @focus is :part(part) and not @folds.part_rows(@lesson).has(part) { @focus = :step }
 }

@@ -1,8 +1,11 @@
 // Which definitions are folded, and what that hides. A Lesson knows nothing of this, so folding
 // can't change its steps.
-import ./demands { DemandId }
+part fold_rules
+
+import ./demands { Demand, DemandId }
 import ./lesson { Lesson }
-import ./outline { Entry, EntryId }
+import ./outline { Entry, EntryId, are_in_order }
+import ./solver { Solver, Worked }
 import ./syntax { PartId }
 import ./types { TypeId }
 
@@ -11,10 +14,19 @@ pub type Folds {
   // The `cover` of each part, as far as the last one that's folded. A move asks at every step.
   covers: List<PartId?>,
 }
+  claim are_in_order(@entries) and are_covers(@entries, @covers)
 
 pub fn Folds.new(take entries: List<Entry>) -> Folds {
+  proved require are_in_order(entries)
+  claim result.entries == old entries
+
   var covers = List<PartId?>()
-  for entry in entries {
+  for at, entry in entries {
+    invariant are_covers(entries[..at], covers)
+    invariant covers.is_empty() or any earlier in entries[..at] {
+      earlier.is_folded and max(earlier.name, earlier.value + 1) == covers.size
+    }
+
     if entry.is_folded {
       covers.grow_to(entry.name, none)
       covers.grow_to(entry.value + 1, entry.name)
@@ -25,12 +37,14 @@ pub fn Folds.new(take entries: List<Entry>) -> Folds {
 }
 
 // The name of the outermost folded definition that has this part.
-pub fn Folds.cover(self, part: PartId) -> PartId? {
+fn Folds.cover(self, part: PartId) -> PartId? {
   if part < @covers.size { @covers[part] } else { none }
 }
 
 // Whether the lesson's latest step is a clash, or isn't hidden.
 pub fn Folds.is_stop(self, lesson: Lesson) -> Bool {
+  claim result == @shows(lesson)
+
   part = lesson.subject() else return true
   name = @cover(part) else return true
   shows_through(lesson, name)
@@ -73,6 +87,12 @@ pub fn Folds.demand_rows(self, lesson: Lesson) -> List<DemandRow> {
 
 // The same folds, without those that hide the lesson's latest step.
 pub fn Folds.opened_at(self, lesson: Lesson) -> Folds {
+  claim result.shows(lesson)
+  claim result.entries.size == @entries.size and every id, entry in @entries {
+    result.entries[id].is_folded
+      == (entry.is_folded and (lesson.solver.has_clashed() or not hides(entry, lesson)))
+  }
+
   part = lesson.subject() else return self
   @refolded(entry => entry.is_folded and (not entry.has(part) or shows_through(lesson, entry.name)))
 }
@@ -80,6 +100,14 @@ pub fn Folds.opened_at(self, lesson: Lesson) -> Folds {
 // At a folded definition's last stop, the names around it whose types it changed. A type reads
 // differently just when one of its unknowns has been solved.
 pub fn Folds.changed_names(self, lesson: Lesson) -> List<PartId> {
+  claim if lesson.event is :solver_step(:generalized(id))
+      and lesson.solver.demands.get(id) is some(last)
+      and last.need is :general_except(around) {
+    if @entries.first_where(each => each.is_folded and each.name == last.subject) is some(entry) {
+      every name in around { result.has(name) == has_changed(lesson.solver, entry, name) }
+    }
+  }
+
   :solver_step(:generalized(id)) = lesson.event else return []
   all = lesson.solver.demands
   entry =
@@ -87,7 +115,11 @@ pub fn Folds.changed_names(self, lesson: Lesson) -> List<PartId> {
   :general_except(around) = all[id].need else panic("only a definition is generalized")
 
   var solved = Set<TypeId>()
-  for worked in lesson.solver.worked {
+  for at, worked in lesson.solver.worked {
+    invariant every unknown: TypeId {
+      solved.has(unknown) == was_solved_in(entry, all, lesson.solver.worked[..at], unknown)
+    }
+
     if worked.outcome is :solved(_, unknown) and entry.has(all[worked.equation.demand].subject) {
       solved.add(unknown)
     }

@@ -15,8 +15,16 @@ pub fn Entry.span_in(self, program: Program) -> Span {
   program.parts[@name].span.through(program.parts[@value].span)
 }
 
+pub spec fn are_in_order(all: [Entry]) -> Bool {
+  every later in 0..all.size {
+    every earlier in 0..later { all[earlier].name <= all[later].name }
+  }
+}
+
 // Returns the definitions in source order, with the given ones folded.
 pub fn entries(program: Program) -> List<Entry> {
+  claim are_in_order(result)
+
   var found = program.parts.filter_map(part => {
     :local(definition, _) = part.form else return none
     some(Entry { name: definition.name, value: definition.value, is_folded: definition.is_given })

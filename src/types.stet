@@ -207,11 +207,16 @@ pub fn Types.nodes_in(self, root: TypeId) -> Set<TypeId> {
 
 // The roots that contain any of `ids`. Many can share one huge type, which is only searched once.
 pub fn Types.those_containing(self, roots: [TypeId], ids: Set<TypeId>) -> List<TypeId> {
+  claim every id: TypeId { result.has(id) == (roots.has(id) and @contains_any(id, ids)) }
+
   var answers = Map<TypeId, Bool>(), route = copy roots
   while route.last() is some(id) {
+    invariant every each, answer in answers { answer == @contains_any(each, ids) }
+
     if @nodes[id].children.first_where(child => not answers.has(child)) is some(child) {
       route.push(child)
     } else {
+      proof contains_any_by_children(self, id, ids)
       answers[id] = ids.has(id) or @nodes[id].children.any(child => answers[child])
       _ = route.pop()
     }
