@@ -34,8 +34,8 @@ const clash_keys = [
   ("q", "quit"),
 ]
 
-// The header, the key help and the caption's border.
-const framing_rows = 4
+// The header, the key help, and the borders of the lists and of the caption.
+const framing_rows = 6
 
 pub fn show(edit viewer: Viewer) {
   handle_keys(edit viewer)

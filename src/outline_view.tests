@@ -250,3 +250,17 @@ test "each new lesson starts with just the given definitions folded" {
   expect folded_rows(screen.press("{up}o")) == [false, true]
   expect folded_rows(screen.press("e{run}d")) == [true, false]
 }
+
+test "End may pause inside a folded definition, which is then shown open" {
+  doubling = "let a x = x in " + "let a = (a, a) in ".repeat(60)
+  var screen = Screen.at_step("# given\nlet huge = {doubling} 1 in huge", 0)
+  paused = screen.press(end)
+  expect paused.text().contains("paused") and folded_rows(screen.press("d"))[0]
+  expect screen.press("fd").runs() == paused.runs()
+}
+
+test "a caption that's too tall for the window leaves the key help in view" {
+  names = List.filled_by(150, n => "a{n}")
+  var screen = Screen.at_step("fun {names.join(" ")} -> let s = {names.join(" + ")} in s", 0)
+  expect screen.press(each("dfd3", "df3")).text().trim_end().ends_with("q quit")
+}

@@ -9,13 +9,14 @@ const run = "\x12"
 const clear = "\x0e"
 const backspace = "\x7f"
 const down = "\x1b[B"
+const left = "\x1b[D"
 const home = "\x1b[H"
 const end = "\x1b[F"
 
 // Plays the program's output on `screen`, which is a terminal emulator, until that shows `text`.
-fn wait_for(terminal: net.Conn, edit screen: tui.Pane, text: Str) {
+fn wait_for(terminal: net.Conn, edit screen: tui.Pane, text: Str, patience: Duration = 10s) {
   while not screen.frame(0).text().contains(text) {
-    output = tasks.limit_waits(10s, () => terminal.next()) catch _ { none }
+    output = tasks.limit_waits(patience, () => terminal.next()) catch _ { none }
     _ = screen.push(output else panic("it didn't show {text}, but {screen.frame(0).text()}"))
   }
 }
@@ -39,6 +40,20 @@ fn check_huge(terminal: net.Conn, edit screen: tui.Pane, program: Str) {
 
   terminal.add("{home}1".bytes)
   wait_for(terminal, edit screen, "Step 1 ─")
+}
+
+// Solving the given definition is too much, so a move past it is refused, and opens nothing.
+fn check_huge_fold(terminal: net.Conn, edit screen: tui.Pane) {
+  doubling = "let f x = [x] in\n" + "let f x = f (f x) in\n".repeat(60)
+  program = "# given\nlet huge = {doubling} 1 in\n# given\nlet one = 1 in one"
+  terminal.add("e{clear}\x1b[200~{program}\x1b[201~{run}d{down.repeat(62)}".bytes)
+  for key in ["3", "\r"] {
+    terminal.add("1".bytes)
+    wait_for(terminal, edit screen, "Step 1 ─")
+    terminal.add(key.bytes)
+    wait_for(terminal, edit screen, "Step 1: that's too much to work out", 30s)
+    wait_for(terminal, edit screen, "line 65  folded")
+  }
 }
 
 // A program in which each level of pairs doubles the length of a clash's chain.
@@ -84,6 +99,18 @@ fn main() {
   looping = "fun x -> let y = tail x in\n" + "let y = tail y in\n".repeat(2000) + "x == [y]"
   terminal.add("e{clear}\x1b[200~{looping}\x1b[201~{run}{end}".bytes)
   wait_for(terminal, edit screen, "is put inside a larger type by `[y]` on")
+
+  // The same length again, with every definition folded.
+  given = "fun n ->\n" + "# given\nlet f x = n + x in\n".repeat(2000) + "f 1"
+  terminal.add("e{clear}\x1b[200~{given}\x1b[201~{run}3".bytes)
+  wait_for(terminal, edit screen, "Working it out also made `n` : Int.")
+  terminal.add(" ".bytes)
+  wait_for(terminal, edit screen, "▶8-14  f")
+  terminal.add(left.bytes)
+  wait_for(terminal, edit screen, "▶1-7  f")
+  terminal.add("{end}{left}".bytes)
+  wait_for(terminal, edit screen, "Step 44015 ─")
+  check_huge_fold(terminal, edit screen)
 
   // With each line of these, what doubles is a chain, a type, or the time to compare two types.
   wide = "let a = head [] in\n" + "let a = (a, a) in\n".repeat(16)
