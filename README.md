@@ -20,21 +20,39 @@ It ends in a clash, with a chain for each side:
 
 If several pieces demand the same thing, the source can't tell which was the slip, so a clash may name a correct line. The chains show the other suspects.
 
+## One definition at a time
+In a lesson, `d` shows an outline, with each definition's type once that's worked out:
+
+    ╭ Definitions ─────────────────────────────────────────────────────────────────╮
+    │ map     line 2   folded  (?11 -> ?12) -> [?11] -> [?12], for any ?11 and ?12 │
+    │ insert  line 4   open    Int -> [Int] -> [Int]                               │
+    │ sort    line 8   open    not worked out yet                                  │
+
+Fold a definition to take it as given. Stepping then skips its steps, except the one that names it and the one that says how general it is. That one also says what it settled in the parameters and unfinished `let rec` names around it. Its equations become one row, and of its parts only the name is listed. Everything keeps its number, and a clash is never skipped. While you're on a hidden step, whatever hides it is shown open.
+
+To have a definition start folded, put `# given` alone on the line above, and start its own line with `let`. The last example does that.
+
 ## Keys
 | Where | Key | What it does |
 |-|-|-|
 | Editor | Ctrl-R | Starts working out the types |
-| | Ctrl-O, Ctrl-N | Loads one of eight examples, or clears the program |
+| | Ctrl-O, Ctrl-N | Loads one of nine examples, or clears the program |
 | | Ctrl-Z | Undoes a change, including those two |
 | | Ctrl-Q | Quits |
-| Lesson | →, Space, Page Down | Takes the next step |
-| | ←, Backspace, Page Up | Goes back a step |
+| Lesson | →, Space, Page Down | Takes the next step that isn't hidden |
+| | ←, Backspace, Page Up | Goes back to the last one |
 | | 1, 2, 3, Home, End | Jumps to a stage, to the start or to the end |
 | | ↑, ↓ | Picks a part, to light it and see its type so far |
+| | d | Shows the outline |
 | | e or Esc, q | Goes back to the editor, or quits |
+| Outline | ↑, ↓ | Picks a definition, and lights it. Stepping works here too |
+| | f, a | Folds or opens it, or opens all |
+| | o | Opens it and those around and inside it, and folds the others |
+| | Enter | Opens it and those around it, and goes to where its solving begins, or to an earlier clash |
+| | d or Esc | Puts the outline away |
 | Clash | ↓, ↑ | Steps back along a chain, or returns toward the clash |
 | | Tab | Switches between the chains |
-| | Enter | Rewinds to when that link's equation was solved. End returns to the clash |
+| | Enter | Rewinds to when that link's equation was solved, and opens whatever hides that step. End returns to the clash |
 
 Your program is printed when you quit, so you can paste it in next time.
 
@@ -71,6 +89,13 @@ The proofs start from the equations that the source demands. That the parser and
 - If a type would contain itself, both chains end where that unknown came from. At least one piece is blamed, each is one that a link cites, and the caption lights them. That they're the pieces which make the type deeper is only tested.
 - Tracing the chains and finding the blame never stop as a bug, unless the stack or memory runs out. Finding the blame always ends. That tracing ends is only tested.
 
+**Folding hides no clash, and changes no step.**
+- A step is a stop exactly when it's a clash, or no folded definition hides it.
+- →, Home, 1, 2, 3 and Enter end at a stop, unless they're refused. That it's the right one, and where ← goes, is only tested.
+- Folding or opening a definition leaves the lesson's step, types and chains as they were.
+- At a folded definition's last stop, a fixed name around it is picked to be announced exactly when one of the definition's equations solved an unknown in that name's type. That those are the types that read differently is only tested.
+- It's only tested that each `let` is given the right parts, and that each key folds the right definitions.
+
 The proofs stop at the spans that a caption lights. Its words, and the drawing, are only tested.
 
 ## What's only tested
@@ -80,7 +105,8 @@ The programs are random ones, and fourteen list recursions with a student's slip
 - In programs that are built to have known culprits, just those are blamed.
 - For each single slip, and wherever two of sixteen general functions are used on each other, the blamed pieces demand the shapes of the extra levels.
 - On the screen, each step or link that's about an equation lights just the source that demands it, and a clash lights just its culprits.
-- Going back finds each step as it was, and draws it just as it did the first time, whichever keys lead there.
+- Going back finds each step as it was. With the same folds, it's drawn just as it was the first time, whichever keys lead there.
+- After random folds and moves, the step, the folds, the rows of both lists and the announced names agree with a slow model. Folding changes no stop's lights.
 - Deep programs are read the same with all their parentheses as with the fewest.
 - The captions and the screen, including random keys in the editor and the lesson, in windows of random sizes.
 - A key that would take too much time or memory is refused, and the lesson goes on.
@@ -94,7 +120,8 @@ Outside the chains and the blame, indexes and arithmetic are checked as the prog
 | types | The graph of types |
 | solver, chains, blame | Solving the equations, explaining a clash, and finding what makes a type contain itself |
 | chain_rules, proofs/ | What's claimed of a clash's chains, and the lemmas behind each module's claims |
+| outline, folds, fold_rules | The definitions, what folding them hides, and what's claimed of that |
 | lesson, app | Stepping, and what the user is looking at |
 | notation, narration, clash_narration | Types and steps in words |
-| view, editor_view, lesson_view, panes | The screen and its keys |
+| view, editor_view, lesson_view, outline_view, panes | The screen and its keys |
 | samples.tests, exercises.tests, textbook.tests | Random programs, list recursions with slips, and the model that they're checked against |
