@@ -22,6 +22,7 @@ pub fn Folds.new(take entries: List<Entry>) -> Folds {
 
   var covers = List<PartId?>()
   for at, entry in entries {
+    // An outer definition comes first, so one inside it finds its parts covered already.
     invariant are_covers(entries[..at], covers)
     invariant covers.is_empty() or any earlier in entries[..at] {
       earlier.is_folded and max(earlier.name, earlier.value + 1) == covers.size
