@@ -1,19 +1,20 @@
 # Notes
 
 ## Open questions about the spec
-None.
+- Should short steps skip a folded definition's last stop when it says "Working it out also made"? In `fun n -> let m = n + 1 in m`, the step that says how general `m` is counts as routine. But with `m` folded, no other stop tells that `n` became Int, and rule 9 says that one must. So it stays a stop, just when it has that sentence.
 
 ## Rules that must always hold
 1. A type never contains itself.
 2. Each use of a general definition gets fresh unknowns, so separate uses don't interfere.
 3. Every clash points to the pieces of source that really demanded the two types, and each link of its two chains follows from the next. What it blames agrees with its chains, and includes the source that makes the two types conflict.
 4. The answer is the textbook's. A program that has a type gets its most general one, and a program that has none gets a clash.
-5. With the same folds, a stop looks the same however it's reached, so going back shows just what it showed the first time.
+5. With the same folds, and short steps the same way, a stop looks the same however it's reached, so going back shows just what it showed the first time.
 6. Nothing that the teacher types loses her program or crashes the lecture.
 7. Every step or link about an equation lights the source that demands it.
 8. An equation that has been solved holds, and still holds after every later one.
-9. Folding never hides a clash, or leaves a change to a surrounding name's type unannounced once the definition is finished.
+9. Folding never hides a clash, or leaves a change to a surrounding name's type unannounced once the definition is finished. A caption that's taller than the window may still be cut short.
 10. Folding never moves the lesson, and changes no step's number, types, lights or chains.
+11. Turning short steps on or off never moves the lesson, and they change no step's number, types, lights or chains.
 
 ## Other rules that a user would notice
 - No file is read or written. A program is typed or pasted.
@@ -44,3 +45,7 @@ None.
 - "Working it out also made" lists every such name, outermost first, even if there are more than five. That includes one that a later name hides, and one whose type changed only beyond its `…`.
 - The types in that sentence share about 400 characters, and each gets at least 40. Its caption may take the lists' room too, and is only cut short if the window can't hold it.
 - `# given` may have spaces around it, and its `let` may be indented. `#given`, `# Given` and a line that starts with `(let` don't count.
+- A use of a `let rec` name inside its own definition isn't a use of a parameter, so its step isn't routine.
+- For short steps, an unknown that a definition shares with a name around it counts as left in its type. The parameters in `let f = fun x -> …` come after the `=`, so they don't count.
+- `s` isn't a move, so it keeps a picked part, link or definition, and a title that tells of a pause or a refusal. End may pause on a routine step.
+- `s` works in the outline and at a clash too, though their key help has no room for it.
