@@ -1,5 +1,6 @@
 import ./screens {
-  Screen, caption_text, down, end, escape, home, left, listed_rows, lit_source, right, run, up,
+  Screen, caption_text, down, end, escape, home, left, listed_rows, lit_source, numbers, right, run,
+  step_after, stops, up,
 }
 
 const nested = """
@@ -60,28 +61,6 @@ test "each row of key help fits in 80 columns" {
   var screen = Screen.at_step("not 1", 0)
   text = screen.press(key).text()
   expect text.contains(help) and text.trim_end().ends_with("q quit")
-}
-
-// The steps that → stops at from the start. ← has to stop at the same ones on the way back.
-fn stops(edit screen: Screen) -> List<Size> {
-  _ = screen.press(home)
-  var steps: List<Size> = [0]
-  while not screen.lesson().is_over() {
-    _ = screen.press(right)
-    steps.push(screen.step())
-  }
-
-  for step in reverse steps[..steps.size - 1] { expect step_after(edit screen, left) == step }
-  steps
-}
-
-fn step_after(edit screen: Screen, pressed: Str) -> Size {
-  _ = screen.press(pressed)
-  screen.step()
-}
-
-fn numbers(ranges: [(Int, Int)]) -> List<Size> {
-  ranges.flat_map(((first, last)) => List.filled_by(last - first + 1, n => Size(first + n)))
 }
 
 fn folded_rows(frame: tui.Frame) -> List<Bool> {

@@ -42,6 +42,28 @@ pub fn Screen.lesson(self) -> Lesson {
 
 pub fn Screen.step(self) -> Size { @lesson().steps_taken }
 
+// The steps that → stops at from the start. ← has to stop at the same ones on the way back.
+pub fn stops(edit screen: Screen) -> List<Size> {
+  _ = screen.press(home)
+  var steps: List<Size> = [0]
+  while not screen.lesson().is_over() {
+    _ = screen.press(right)
+    steps.push(screen.step())
+  }
+
+  for step in reverse steps[..steps.size - 1] { expect step_after(edit screen, left) == step }
+  steps
+}
+
+pub fn step_after(edit screen: Screen, pressed: Str) -> Size {
+  _ = screen.press(pressed)
+  screen.step()
+}
+
+pub fn numbers(ranges: [(Int, Int)]) -> List<Size> {
+  ranges.flat_map(((first, last)) => List.filled_by(last - first + 1, n => Size(first + n)))
+}
+
 // The rows of the boxes below the program, with single spaces, and a bar between two boxes.
 pub fn listed_rows(frame: tui.Frame) -> List<Text> { box_rows(frame, 1) }
 
