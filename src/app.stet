@@ -5,6 +5,7 @@ import ./demands { DemandId }
 import ./folds { Change, Folds }
 import ./lesson { Lesson, Stage }
 import ./outline { Entry, EntryId }
+import ./pace { Pace }
 import ./solver { Side }
 import ./source { Mistake }
 import ./syntax { PartId }
@@ -63,6 +64,7 @@ const move_limits = tasks.Limits { cpu: :total(5s), memory: 512 << 20 }
 pub type Viewer {
   pub readonly lesson: Lesson,
   pub readonly folds: Folds,
+  pub readonly pace: Pace = :full,
   pub readonly focus: Focus = :step,
   // The outline is on the screen whenever there's a pick.
   pub readonly pick: Pick? = none,
@@ -73,7 +75,7 @@ pub type Viewer {
 pub fn Viewer.move(edit self, move: Move) {
   (@lesson, @folds) = tasks.isolated(
     limits: move_limits,
-    () => moved(@lesson, @folds, move),
+    () => moved(@lesson, @folds, @pace, move),
   ) catch stop {
     if stop.reason is :panic { panic("a bug stopped a move") }
     @shortfall = :refused
@@ -87,7 +89,7 @@ pub fn Viewer.move(edit self, move: Move) {
 }
 
 // The folds that a move opens are part of its result, so one that's refused opens none.
-fn moved(before: Lesson, folds_before: Folds, move: Move) -> (Lesson, Folds) {
+fn moved(before: Lesson, folds_before: Folds, pace: Pace, move: Move) -> (Lesson, Folds) {
   // End may pause on a hidden step. That going back finds a stop again is only tested.
   claim move is :end | :back or result.1.shows(result.0)
   claim move is :demand(_) | :definition(_) or identical(result.1, folds_before)
@@ -96,13 +98,13 @@ fn moved(before: Lesson, folds_before: Folds, move: Move) -> (Lesson, Folds) {
   match move {
     :forward => {
       lesson.forward()
-      lesson.forward_until(step => folds.is_stop(step))
+      lesson.forward_until(step => pace.stops_at(step, folds))
     }
-    :back => lesson.back(step => folds.is_stop(step))
+    :back => lesson.back(step => pace.stops_at(step, folds))
     :restart => lesson.restart()
     :stage(stage) => {
       lesson.go_to_stage(stage)
-      lesson.forward_until(step => folds.is_stop(step))
+      lesson.forward_until(step => pace.stops_at(step, folds))
     }
     :demand(demand) => {
       lesson.go_to_demand(demand)
@@ -110,7 +112,7 @@ fn moved(before: Lesson, folds_before: Folds, move: Move) -> (Lesson, Folds) {
     }
     :definition(id) => {
       folds = folds.changed(:open_around(id))
-      go_to_definition(edit lesson, folds, folds.entries[id])
+      go_to_definition(edit lesson, folds, pace, folds.entries[id])
     }
     :end => lesson.skip_to_end()
   }
@@ -119,12 +121,12 @@ fn moved(before: Lesson, folds_before: Folds, move: Move) -> (Lesson, Folds) {
 }
 
 // Goes to a definition's first stop in solving, or to the clash if that comes first.
-fn go_to_definition(edit lesson: Lesson, folds: Folds, entry: Entry) {
+fn go_to_definition(edit lesson: Lesson, folds: Folds, pace: Pace, entry: Entry) {
   claim folds.shows(lesson)
 
   lesson.go_to_stage(:solving)
   lesson.forward_until(step => step.subject() is some(part) and entry.has(part))
-  lesson.forward_until(step => folds.is_stop(step))
+  lesson.forward_until(step => pace.stops_at(step, folds))
 }
 
 // The part to keep in view, if any has been named.
@@ -163,6 +165,10 @@ pub fn Viewer.revisit_link(edit self) {
   (:link(side, index), some(both)) = (@focus, @lesson.chains) else return
   demand = both[Int(side)].links[index].demand else return
   @move(:demand(demand))
+}
+
+pub fn Viewer.toggle_pace(edit self) {
+  @pace = if @pace == :full { :short } else { :full }
 }
 
 pub fn Viewer.toggle_outline(edit self) {

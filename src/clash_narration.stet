@@ -135,7 +135,7 @@ table rule_label(rule: Rule) -> Str {
   :operand(operator) or :result(operator) => operator.symbol
   :condition                              => "a condition"
   :branch                                 => "a branch"
-  :definition or :generalization          => "the definition"
+  :definition or :generalization(_)       => "the definition"
   :local                                  => "a let"
 }
 

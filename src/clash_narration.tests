@@ -198,7 +198,7 @@ fn relied_on(solver: Solver, both: [Chain; 2]) -> Set<DemandId> {
   var ids = Set.of((both[0].links + both[1].links).filter_map(link => link.demand))
   var used = Set<PartId>(), definitions = List<Span>()
   for id, demand in reverse solver.demands {
-    if demand.rule == :generalization and used.has(demand.subject) {
+    if demand.rule is :generalization(_) and used.has(demand.subject) {
       definitions.push(demand.source)
     }
 

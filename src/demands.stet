@@ -46,7 +46,7 @@ pub type Rule =
   | condition
   | branch
   | definition
-  | generalization
+  | generalization(has_parameters: Bool)
   | local
 
 pub type Need =
@@ -215,7 +215,7 @@ fn Gatherer.local(edit self, part: PartId, definition: Definition, body: PartId)
   // A name that's hidden by a later one counts too, since its type is still being worked out.
   fixed = @scope.filter(each => each.use_rule != :definition_use).map(each => each.part)
   @demands.push(Demand {
-    rule: :generalization,
+    rule: :generalization(not parameters.is_empty()),
     source,
     subject: name,
     need: :general_except(fixed),

@@ -16,9 +16,8 @@ import ./syntax { PartId }
 const step_keys = [
   ("←→", "step"),
   ("↑↓", "parts"),
-  ("1 2 3", "stage"),
-  ("Home", "start"),
-  ("End", "end"),
+  ("1 2 3 Home End", "jump"),
+  ("s", "short"),
   ("d", "outline"),
   ("e", "edit"),
   ("q", "quit"),
@@ -42,7 +41,7 @@ pub fn show(edit viewer: Viewer) {
   ui.with_size((columns, rows) => {
     lesson = viewer.lesson
     caption = caption_of(viewer)
-    header(lesson)
+    header(viewer)
     source_rows =
       panes.source(lesson.program.source, with_pick_lit(viewer, caption), columns, max(1, rows / 4))
     if viewer.pick is not none {
@@ -121,6 +120,7 @@ fn handle_keys(edit viewer: Viewer) {
 
   if ui.is_pressed(:home) { viewer.move(:restart) }
   if ui.is_pressed(:end) { viewer.move(:end) }
+  if ui.is_pressed(:char('s')) { viewer.toggle_pace() }
   if ui.is_pressed(:char('d')) { viewer.toggle_outline() }
   if viewer.pick is not none { return outline_view.handle_keys(edit viewer) }
 
@@ -130,14 +130,15 @@ fn handle_keys(edit viewer: Viewer) {
   if ui.is_pressed(:enter) { viewer.revisit_link() }
 }
 
-fn header(lesson: Lesson) {
+fn header(viewer: Viewer) {
   var runs = List<Run>()
   for index, stage in Stage.all {
     if index > 0 { runs.push(Run { text: " › ", style: muted }) }
-    style = if lesson.stage() == stage { Style { bold: true, reverse: true } } else { muted }
+    style = if viewer.lesson.stage() == stage { Style { bold: true, reverse: true } } else { muted }
     runs.push(Run { text: " {index + 1} {stage.title} ", style })
   }
 
+  if viewer.pace == :short { runs.push(Run { text: "   short steps", style: strong }) }
   ui.styled_text(runs, wraps: false)
 }
 

@@ -178,7 +178,7 @@ pub fn reason(lesson: Lesson, id: DemandId) -> Text {
     :condition => "`if` needs its condition {it} to be Bool."
     :branch => "Each branch has the type of the whole `if`."
     :definition => "{it} has the type of what it's defined as."
-    :generalization => "Once the equations inside {it} are solved, we'll see how general it is."
+    :generalization(_) => "Once the equations inside {it} are solved, we'll see how general it is."
     :local => "A `let` has the type of what follows its `in`."
   }
 }
