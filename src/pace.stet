@@ -7,7 +7,11 @@ pub type Pace = full | short
 
 // Whether stepping stops at the lesson's latest step.
 pub fn Pace.stops_at(self, lesson: Lesson, folds: Folds) -> Bool {
-  folds.is_stop(lesson) and (self == :full or not is_routine(lesson))
+  if not folds.is_stop(lesson) { return false }
+  if self == :full or not is_routine(lesson) { return true }
+
+  // No other stop tells what a folded definition did to the names around it.
+  not folds.changed_names(lesson).is_empty()
 }
 
 fn is_routine(lesson: Lesson) -> Bool {

@@ -46,6 +46,18 @@ test "a folded definition with no parameters and no unknowns has no stop in solv
   expect ["dfd3", left].map(keys => step_after(edit screen, keys)) == [23, 18]
 }
 
+test "a routine step is still a stop if it says what a folded definition settled outside itself" {
+  var screen = with_short_steps("fun n -> let m = n + 1 in let k = n + 2 in k")
+  expect caption_text(screen.press("df{down}fd3")).ends_with("Working it out also made `n` : Int.")
+  announced = screen.step()
+
+  // By then `n` is Int already, so `k` has nothing to announce.
+  expect caption_text(screen.press(right)).contains("This use of `k`")
+  expect step_after(edit screen, left) == announced
+  _ = screen.press("dfd")
+  expect not stops(edit screen).has(announced)
+}
+
 // Whether the step that says how general `it` is remains a stop.
 fn stops_to_generalize(program: Str) -> Bool {
   var screen = with_short_steps(program)
