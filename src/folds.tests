@@ -1,16 +1,24 @@
-// Checks folding against a slow model, which goes by where things are in the source, keeps every
-// step of the unfolded lesson, and compares types by how they read.
+// Checks folding and short steps against a slow model, which goes by where things are in the
+// source, keeps every step of the unfolded lesson, and goes by how types and captions read.
 import random
 import ./app { App, Viewer }
 import ./exercises
 import ./lesson { Stage }
+import ./narration
 import ./notation
 import ./samples
 import ./source { Span }
 import ./syntax { Program }
 
 type Let { name: PartId, span: Span, is_folded: Bool = false }
-type Model { program: Program, steps: List<Lesson>, lets: List<Let>, at: Size = 0 }
+
+type Model {
+  program: Program,
+  steps: List<Lesson>,
+  lets: List<Let>,
+  at: Size = 0,
+  is_short: Bool = false,
+}
 
 fn is_within(inner: Span, outer: Span) -> Bool {
   outer.start <= inner.start and inner.end <= outer.end
@@ -43,7 +51,32 @@ fn Let.hides(self, step: Lesson) -> Bool {
   step.current_demand() is some(id) and is_within(step.solver.demands[id].source, @span)
 }
 
-fn Model.is_stop(self, step: Lesson) -> Bool { not @lets.any(each => each.hides(step)) }
+const routine_phrases = [
+  "is a number.",
+  "is a truth value.",
+  "is a text.",
+  "is a parameter,",
+  "is built in,",
+  "That's already true.",
+  "The shapes match,",
+  "A `let` has the type of what follows",
+]
+
+fn Model.is_routine(self, step: Lesson) -> Bool {
+  if step.stage() != :solving or step.is_over() { return false }
+  if @lets.first_where(each => each.is_finished_by(step)) is some(finished) {
+    return finished.span.text_in(@program.source).cut('=').0.words().count() == 1
+      and not in_full(step, finished.name).contains("?")
+  }
+
+  said = narration.of_step(step).detail
+  routine_phrases.any(phrase => said.contains(phrase))
+}
+
+fn Model.is_stop(self, step: Lesson) -> Bool {
+  is_skipped = @is_short and @is_routine(step) and @changed_names(step).is_empty()
+  not is_skipped and not @lets.any(each => each.hides(step))
+}
 
 // The first stop that's wanted, or else the last step.
 fn Model.first_stop(self, is_wanted: fn(Lesson) -> Bool) -> Size {
@@ -94,8 +127,7 @@ fn names_around(program: Program, span: Span) -> List<PartId> {
   names.sorted()
 }
 
-fn Model.changed_names(self) -> List<PartId> {
-  now = @steps[@at]
+fn Model.changed_names(self, now: Lesson) -> List<PartId> {
   fold = @lets.first_where(each => each.is_folded and each.is_finished_by(now)) else return []
   before = @steps.last_where(step => {
     not now.solver.demands[..step.solver.demands_begun].any(
@@ -178,8 +210,11 @@ fn check_against_model(edit rng: random.Rng, source: Str) {
   var app = App.new(source), model = Model.new(source)
   app.start_lesson()
   edit viewer = app.viewer else panic("the program can be read")
-  for _ in 0..60 {
-    if not model.lets.is_empty() and rng.chance(0.3) {
+  for _ in 0..120 {
+    if rng.chance(0.05) {
+      viewer.toggle_pace()
+      model.is_short = not model.is_short
+    } else if not model.lets.is_empty() and rng.chance(0.3) {
       change_folds(edit rng, edit viewer, edit model)
     } else {
       make_move(edit rng, edit viewer, edit model)
@@ -191,7 +226,7 @@ fn check_against_model(edit rng: random.Rng, source: Str) {
     expect folds.entries.map(each => each.is_folded) == model.lets.map(each => each.is_folded)
     expect folds.part_rows(lesson) == model.part_rows()
     expect folds.demand_rows(lesson) == model.demand_rows()
-    expect folds.changed_names(lesson) == model.changed_names()
+    expect folds.changed_names(lesson) == model.changed_names(step)
 
     viewer.browse(if rng.chance(0.5) { 1 } else { -1 })
     if viewer.focus is :part(part) { expect model.part_rows().has(part) }

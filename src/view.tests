@@ -6,6 +6,7 @@ import ./clash_narration
 import ./demands { DemandId }
 import ./exercises
 import ./lesson { Lesson }
+import ./pace { Pace }
 import ./samples
 import ./screens {
   Screen, caption_text, down, end, home, left, lit_source, open, right, run, undo, up,
@@ -279,7 +280,7 @@ test "going back draws the same in list recursions that have slips" {
   check_going_back(edit rng, exercises.with_slips(edit rng).natural_source())
 }
 
-const folding_keys = ["d", "d", "f", "f", "o", "a", "dfd", "dod"]
+const folding_keys = ["d", "d", "f", "f", "o", "a", "dfd", "dod", "s"]
 
 test "with the same folds a step looks the same however it's reached, on a screen of any size" (
   seed: u64,
@@ -289,16 +290,15 @@ test "with the same folds a step looks the same however it's reached, on a scree
   var rng = random.new(seed)
   program = samples.sample(edit rng).natural_source()
   var screen = Screen.new(program, if rng.chance(0.5) { (80, 24) } else { (columns, rows / 2) })
-  var first_seen = Map<(Size, List<Bool>, Focus, Pick?), tui.Frame>()
+  var first_seen = Map<(Size, List<Bool>, Pace, Focus, Pick?), tui.Frame>()
   _ = screen.press(run)
   for _ in 0..60 {
     keys = if rng.chance(0.3) { folding_keys[..] } else { lesson_keys[..] }
     frame = screen.press(keys[rng.below(keys.size)])
     viewer = screen.app.viewer else panic("there's no lesson")
     folded = viewer.folds.entries.map(entry => entry.is_folded)
-    expect first_seen.get_or_insert((screen.step(), folded, viewer.focus, viewer.pick), frame)
-        .runs()
-      == frame.runs()
+    state = (screen.step(), folded, viewer.pace, viewer.focus, viewer.pick)
+    expect first_seen.get_or_insert(state, frame).runs() == frame.runs()
   }
 
   _ = screen.press("e")
@@ -320,6 +320,24 @@ test "folding changes no stop's lights, and only adds to its caption" (seed: u64
     expect marks(frame) == marks(unfolded)
     expect caption_text(frame).starts_with(caption_text(unfolded))
     if screen.lesson().chains is not none { expect frame.runs() == unfolded.runs() }
+  }
+}
+
+test "short steps change nothing below the top line at any stop, with or without folds" (
+  seed: u64,
+) {
+  var rng = random.new(seed)
+  var screen = Screen.new(samples.sample(edit rng).natural_source())
+  folding = samples.pick(edit rng, ["", "dfd", "d{down}fd", "d{down}od"])
+  var frames = Map.of_pairs([(Size(0), screen.press("{run}{folding}"))])
+  while not screen.lesson().is_over() {
+    frame = screen.press(right)
+    frames[screen.step()] = frame
+  }
+
+  _ = screen.press("{home}s")
+  while not screen.lesson().is_over() {
+    expect screen.press(right).runs()[1..] == frames[screen.step()].runs()[1..]
   }
 }
 
