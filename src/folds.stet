@@ -111,22 +111,35 @@ pub fn Folds.changed_names(self, lesson: Lesson) -> List<PartId> {
 
   :solver_step(:generalized(id)) = lesson.event else return []
   all = lesson.solver.demands
-  entry =
-    @entries.first_where(each => each.is_folded and each.name == all[id].subject) else return []
+  entry = @folded_entry(all[id].subject) else return []
   :general_except(around) = all[id].need else panic("only a definition is generalized")
 
+  // With short steps, one move can ask about every definition, so this skips the earlier equations.
+  record = lesson.solver.worked
   var solved = Set<TypeId>()
-  for at, worked in lesson.solver.worked {
+  for at in lesson.solver.worked_before(entry.name)..record.size {
     invariant every unknown: TypeId {
-      solved.has(unknown) == was_solved_in(entry, all, lesson.solver.worked[..at], unknown)
+      solved.has(unknown) == was_solved_in(entry, all, record[..at], unknown)
     }
 
+    worked = record[at]
     if worked.outcome is :solved(_, unknown) and entry.has(all[worked.equation.demand].subject) {
       solved.add(unknown)
     }
   }
 
   lesson.solver.graph.those_containing(around, solved)
+}
+
+fn Folds.folded_entry(self, name: PartId) -> Entry? {
+  claim result == @entries.first_where(each => each.is_folded and each.name == name)
+
+  for entry in @entries[@entries.partition_point(each => each.name < name)..] {
+    if entry.name != name { break }
+    if entry.is_folded { return entry }
+  }
+
+  none
 }
 
 pub type Change = toggle(EntryId) | open_only(EntryId) | open_around(EntryId) | open_all

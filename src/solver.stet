@@ -64,6 +64,8 @@ pub type Solver {
   // The general unknowns of each defined name that has had its turn.
   pub readonly general: Map<PartId, Set<TypeId>> = Map(),
   pub readonly worked: List<Worked> = [],
+  // For each part, the first equation that was worked about it or about a later part, if any was.
+  first_worked: List<EquationId> = [],
   // The equations that the current demand still needs, with the next one last.
   pub readonly pending: List<Equation> = [],
   pub readonly demands_begun: Size = 0,
@@ -117,6 +119,7 @@ pub type Solver {
       and every id, right in old @right_sides { @right_sides.get(id) == right }
   }
 
+  claim are_first_worked(@first_worked, @demands, @worked)
   claim @is_in_order()
   claim @has_clashed()
     or rest_on(@graph, @demands, @demands_begun, @right_sides, @worked, @split_pairs, @pending)
@@ -229,6 +232,14 @@ fn build(
 pub fn Solver.clash(self) -> read Worked? {
   last = try @worked.last()
   if last.outcome.is_clash() { last } else { none }
+}
+
+// How many equations were worked before any about this part or a later one.
+pub fn Solver.worked_before(self, part: PartId) -> Size {
+  claim result <= @worked.size
+    and every worked in @worked[..result] { @demands[worked.equation.demand].subject < part }
+
+  @first_worked.get(part) else @worked.size
 }
 
 pub fn Solver.is_finished(self) -> Bool {
@@ -410,6 +421,7 @@ fn Solver.work(edit self) -> Step {
     split(edit @pending, @graph, equation, @worked.size, left, right)
   }
 
+  @first_worked.grow_to(@demands[equation.demand].subject + 1, @worked.size)
   @worked.push(Worked { equation, outcome })
   proof {
     equations_still_hold(before, @graph, @pending, @split_pairs, outcome)

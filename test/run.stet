@@ -112,6 +112,16 @@ fn main() {
   wait_for(terminal, edit screen, "Step 44015 ─")
   check_huge_fold(terminal, edit screen)
 
+  // With short steps, only the first and the last of these have a stop in solving.
+  constants =
+    "fun n m ->\n" + "# given\nlet a = n + 1 in\n".repeat(2000) + "# given\nlet a = not m in 1"
+  terminal.add("e{clear}\x1b[200~{constants}\x1b[201~{run}s3".bytes)
+  wait_for(terminal, edit screen, "Working it out also made `n` : Int.")
+  terminal.add(" ".bytes)
+  wait_for(terminal, edit screen, "Working it out also made `m` : Bool.")
+  terminal.add(left.bytes)
+  wait_for(terminal, edit screen, "Working it out also made `n` : Int.")
+
   // With each line of these, what doubles is a chain, a type, or the time to compare two types.
   wide = "let a = head [] in\n" + "let a = (a, a) in\n".repeat(16)
   check_huge(terminal, edit screen, doubling_chain(24))

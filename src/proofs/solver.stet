@@ -12,6 +12,15 @@ spec fn Solver.is_in_order(self) -> Bool {
     }
 }
 
+// Whether no equation comes before the one that's listed for its subject, or for an earlier part.
+spec fn are_first_worked(firsts: [EquationId], demands: [Demand], record: [Worked]) -> Bool {
+  (every first in firsts { first <= record.size }) and every id, worked in record {
+    demands.get(worked.equation.demand) is some(demand)
+      and demand.subject < firsts.size
+      and every part, first in firsts { part > demand.subject or first <= id }
+  }
+}
+
 // Whatever has been begun will hold once the pending equations do.
 spec fn rest_on(
   graph: Types,
