@@ -92,6 +92,7 @@ pub fn Viewer.move(edit self, move: Move) {
 fn moved(before: Lesson, folds_before: Folds, pace: Pace, move: Move) -> (Lesson, Folds) {
   // End may pause on a hidden step. That going back finds a stop again is only tested.
   claim move is :end | :back or result.1.shows(result.0)
+  claim move is :end | :back | :demand(_) or pace.keeps(result.0, result.1)
   claim move is :demand(_) | :definition(_) or identical(result.1, folds_before)
 
   var lesson = before, folds = folds_before
@@ -122,7 +123,7 @@ fn moved(before: Lesson, folds_before: Folds, pace: Pace, move: Move) -> (Lesson
 
 // Goes to a definition's first stop in solving, or to the clash if that comes first.
 fn go_to_definition(edit lesson: Lesson, folds: Folds, pace: Pace, entry: Entry) {
-  claim folds.shows(lesson)
+  claim folds.shows(lesson) and pace.keeps(lesson, folds)
 
   lesson.go_to_stage(:solving)
   lesson.forward_until(step => step.subject() is some(part) and entry.has(part))
@@ -168,6 +169,9 @@ pub fn Viewer.revisit_link(edit self) {
 }
 
 pub fn Viewer.toggle_pace(edit self) {
+  // This never moves the lesson, or changes its types, its chains, its folds or what's picked.
+  claim @pace != old @pace and identical(self, Viewer { ..old self, pace: @pace })
+
   @pace = if @pace == :full { :short } else { :full }
 }
 

@@ -109,6 +109,8 @@ pub fn Folds.changed_names(self, lesson: Lesson) -> List<PartId> {
     }
   }
 
+  claim result.is_empty() != @has_changes(lesson)
+
   :solver_step(:generalized(id)) = lesson.event else return []
   all = lesson.solver.demands
   entry = @folded_entry(all[id].subject) else return []

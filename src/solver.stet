@@ -283,7 +283,7 @@ spec fn Solver.is_general_except(self, name: PartId, fixed: [PartId]) -> Bool {
   }
 }
 
-spec fn Solver.has_unknown(self, part: PartId, id: TypeId) -> Bool {
+pub spec fn Solver.has_unknown(self, part: PartId, id: TypeId) -> Bool {
   @graph.contains(part, id) and id < @graph.nodes.size and @graph.nodes[id].is_unsolved()
 }
 
