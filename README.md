@@ -5,7 +5,9 @@ A full-screen terminal program for showing how a compiler works out types that n
     stet build
     tmp/main
 
-It's laid out for a terminal of 80 by 24 or larger. Type this, press Ctrl-R, and then step with → or skip ahead with End:
+It's laid out for a terminal of 80 by 24 or larger. A caption that's taller than the window may be cut short, and a larger window shows the rest.
+
+Type this, press Ctrl-R, and then step with → or skip ahead with End:
 
     let inc x = x + 1 in
     inc true
@@ -32,6 +34,15 @@ Fold a definition to take it as given. Stepping then skips its steps, except the
 
 To have a definition start folded, put `# given` alone on the line above, and start its own line with `let`. The last example does that.
 
+## Short steps
+In a lesson, `s` turns short steps on or off, without moving. They start off in each new lesson. While they're on, the top line says so, and stepping, 3 and Enter in the outline pass over these routine steps in solving:
+- one that gives its type to a number, a truth value, a text, a use of a parameter or a use of a built-in function
+- one that only finds that an equation is already true, or that the shapes match
+- the one for a whole `let … in …`
+- the one that says how general a definition is, if it has no parameters before its `=` and no unknown left in its type. It's still a stop if the definition is folded and settled something around it, since no other stop would tell of that.
+
+Every step keeps its number, and both lists keep their rows. Enter on a link goes to that link's step, even if it's routine.
+
 ## Keys
 | Where | Key | What it does |
 |-|-|-|
@@ -39,10 +50,11 @@ To have a definition start folded, put `# given` alone on the line above, and st
 | | Ctrl-O, Ctrl-N | Loads one of nine examples, or clears the program |
 | | Ctrl-Z | Undoes a change, including those two |
 | | Ctrl-Q | Quits |
-| Lesson | →, Space, Page Down | Takes the next step that isn't hidden |
+| Lesson | →, Space, Page Down | Takes the next step that isn't hidden or passed over |
 | | ←, Backspace, Page Up | Goes back to the last one |
 | | 1, 2, 3, Home, End | Jumps to a stage, to the start or to the end |
 | | ↑, ↓ | Picks a part, to light it and see its type so far |
+| | s | Turns short steps on or off |
 | | d | Shows the outline |
 | | e or Esc, q | Goes back to the editor, or quits |
 | Outline | ↑, ↓ | Picks a definition, and lights it. Stepping works here too |
@@ -90,11 +102,17 @@ The proofs start from the equations that the source demands. That the parser and
 - Tracing the chains and finding the blame never stop as a bug, unless the stack or memory runs out. Finding the blame always ends. That tracing ends is only tested.
 
 **Folding hides no clash, and changes no step.**
-- A step is a stop exactly when it's a clash, or no folded definition hides it.
-- →, Home, 1, 2, 3 and Enter end at a stop, unless they're refused. That it's the right one, and where ← goes, is only tested.
+- With short steps off, a step is a stop exactly when it's a clash, or no folded definition hides it.
+- →, Home, 1, 2, 3 and Enter end at a step that no fold hides, unless they're refused. That it's the right one, and where ← goes, is only tested.
 - Folding or opening a definition leaves the lesson's step, types and chains as they were.
 - At a folded definition's last stop, a fixed name around it is picked to be announced exactly when one of the definition's equations solved an unknown in that name's type. That those are the types that read differently is only tested.
 - It's only tested that each `let` is given the right parts, and that each key folds the right definitions.
+
+**Short steps pass over just the routine steps.**
+- While they're on, the stops are exactly the usual ones without the routine ones. A clash, the answer, and a stop at which a folded definition has a name to announce are always kept.
+- →, Home, 1, 2, 3 and Enter in the outline end at one of those stops, unless they're refused. That it's the right one, and where ← goes, is only tested.
+- Turning them on or off leaves the lesson's step, types, chains and folds as they were.
+- It's only tested that each equation is marked as the right kind, such as a number's, or that of a definition with no parameters.
 
 The proofs stop at the spans that a caption lights. Its words, and the drawing, are only tested.
 
@@ -105,8 +123,8 @@ The programs are random ones, and fourteen list recursions with a student's slip
 - In programs that are built to have known culprits, just those are blamed.
 - For each single slip, and wherever two of sixteen general functions are used on each other, the blamed pieces demand the shapes of the extra levels.
 - On the screen, each step or link that's about an equation lights just the source that demands it, and a clash lights just its culprits.
-- Going back finds each step as it was. With the same folds, it's drawn just as it was the first time, whichever keys lead there.
-- After random folds and moves, the step, the folds, the rows of both lists and the announced names agree with a slow model. Folding changes no stop's lights.
+- Going back finds each step as it was. With the same folds, and short steps the same way, it's drawn just as it was the first time, whichever keys lead there.
+- After random folds and moves, with short steps on and off, the step, the folds, the rows of both lists and the announced names agree with a slow model. Folding changes no stop's lights, and short steps change nothing below the top line.
 - Deep programs are read the same with all their parentheses as with the fewest.
 - The captions and the screen, including random keys in the editor and the lesson, in windows of random sizes.
 - A key that would take too much time or memory is refused, and the lesson goes on.
@@ -121,6 +139,7 @@ Outside the chains and the blame, indexes and arithmetic are checked as the prog
 | solver, chains, blame | Solving the equations, explaining a clash, and finding what makes a type contain itself |
 | chain_rules, proofs/ | What's claimed of a clash's chains, and the lemmas behind each module's claims |
 | outline, folds, fold_rules | The definitions, what folding them hides, and what's claimed of that |
+| pace | Which steps are routine, and what's claimed of short steps |
 | lesson, app | Stepping, and what the user is looking at |
 | notation, narration, clash_narration | Types and steps in words |
 | view, editor_view, lesson_view, outline_view, panes | The screen and its keys |
