@@ -1,7 +1,9 @@
 // Which steps are routine, and so are passed over while short steps are on. A Lesson knows nothing
 // of this, so short steps can't change its steps.
+import ./demands { Demand, Rule }
 import ./folds { Folds }
 import ./lesson { Lesson }
+import ./solver { Worked }
 import ./types { TypeId }
 
 pub type Pace = full | short
@@ -30,17 +32,22 @@ fn is_routine(lesson: Lesson) -> Bool {
   if lesson.chains is not none { return false }
   solver = lesson.solver
   match lesson.event {
-    :solver_step(:worked(id)) => match solver.worked[id].outcome {
-      :already_true | :split => true
-      :solved(..) => solver.demands[solver.worked[id].equation.demand].rule is :number | :truth
-        | :text | :parameter_use | :built_in | :local
-      :different_shapes | :contains_itself(_) => false
+    :solver_step(:worked(id)) => {
+      Worked { equation, outcome } = solver.worked[id]
+      rule = solver.demands[equation.demand].rule
+      outcome is :already_true | :split or outcome is :solved(..) and is_obvious(rule)
     }
-    :solver_step(:generalized(id)) => solver.demands[id].rule
-        == :generalization(has_parameters: false)
-      and solver.unknowns_in([solver.demands[id].subject]).is_empty()
+    :solver_step(:generalized(id)) => {
+      Demand { rule, subject, .. } = solver.demands[id]
+      rule == :generalization(has_parameters: false) and solver.unknowns_in([subject]).is_empty()
+    }
     :start | :named(_) | :gathered(_) | :solver_step(:copied(..)) | :answer => false
   }
+}
+
+// Whether a rule just gives a part a type that's plain to see.
+fn is_obvious(rule: Rule) -> Bool {
+  rule is :number | :truth | :text | :parameter_use | :built_in | :local
 }
 
 pub spec fn Pace.keeps(self, lesson: Lesson, folds: Folds) -> Bool {
