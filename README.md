@@ -80,41 +80,39 @@ Your program is printed when you quit, so you can paste it in next time.
 Types are written `Int`, `Bool`, `Text`, `[Int]`, `(Int, Bool)` and `Int -> Bool`, and an unknown is `?3`. In a chain, `_` is a piece of a type that the chain isn't about. Programs are only typed, and never run.
 
 ## What's proved
-The proofs start from the equations that the source demands. That the parser and the language's rules give the right equations, each with the right piece of source, is only tested.
+The proofs start from the equations that the source demands, and stop at which pieces of source a caption lights. So these are only tested:
+- that a program gets the right equations, each with the right piece of source, and that the built-in functions get the right types
+- the words of the captions, the drawing, and that each key runs the right command
 
 **No type ever contains itself.** Solving an unknown is refused exactly when its solution contains it, and changes nothing but that unknown.
 
 **Each use of a general definition gets fresh unknowns.**
-- A definition is made general in exactly the unsolved unknowns of its type that aren't in the type of a fixed name. Every parameter in scope is fixed, and so is any other name there that isn't marked as a finished definition.
-- Every use of a name with that mark gets the definition's type, with the same shape and a brand-new unknown of its own for each general one. No general unknown is left in the copy, and copying changes no existing type.
-- It's only tested that `let` and `let rec` mark their names at the right time, that no other name is fixed, and that no later equation reaches a general unknown.
+- A definition is made general in exactly the unsolved unknowns of its type that it doesn't share with a surrounding name. The surrounding names include every parameter and every unfinished `let rec` name around it.
+- Every use of a finished definition gets a copy of its type, with a brand-new unknown for each general one. No general unknown is left in the copy, and copying changes no existing type.
+- It's only tested that a definition counts as finished at the right time, that no other name counts as surrounding, and that no later equation reaches a general unknown.
 
 **A solved equation holds.**
-- Its two sides are the same type from the step that solves it, or says that it's already true, and they stay so after every later step. One that's split holds by the time that the next numbered equation begins.
+- Its two sides are the same type from the step that solves it, or says that it's already true, and they stay so after every later step. One that's split into smaller equations holds by the time that the next numbered one begins.
 - If solving ends with no clash, every equation holds. The lesson comes to its answer only then.
-- A clash is only reported between two different shapes, or an unknown and a larger type that contains it. That the answer is the most general type is only tested.
+- A clash is only reported between two different shapes, or an unknown and a larger type that contains it. It's only tested that a program that has a type gets its most general one.
 
 **A clash points to the source that demanded its types.**
 - Every clash has two chains. They start at the part whose equation failed, and contradict each other about it.
 - Each link follows from the next by the equation that it cites, and a picked link's caption lights that equation's source.
-- If two shapes clash, each chain ends at source whose own rule demands its shape at just that place, and the caption lights those two pieces.
+- If two shapes clash, each chain ends at a piece of source that itself demands that shape, and the caption lights those two pieces.
 - If a type would contain itself, both chains end where that unknown came from. At least one piece is blamed, each is one that a link cites, and the caption lights them. That they're the pieces which make the type deeper is only tested.
 - Tracing the chains and finding the blame never stop as a bug, unless the stack or memory runs out. Finding the blame always ends. That tracing ends is only tested.
 
-**Folding hides no clash, and changes no step.**
-- With short steps off, a step is a stop exactly when it's a clash, or no folded definition hides it.
-- →, Home, 1, 2, 3 and Enter end at a step that no fold hides, unless they're refused. That it's the right one, and where ← goes, is only tested.
-- Folding or opening a definition leaves the lesson's step, types and chains as they were.
-- At a folded definition's last stop, a fixed name around it is picked to be announced exactly when one of the definition's equations solved an unknown in that name's type. That those are the types that read differently is only tested.
-- It's only tested that each `let` is given the right parts, and that each key folds the right definitions.
+**Folds and short steps leave the right stops.** A stop is a step that → and ← should land on.
+- A clash is always a stop, and so is the answer.
+- With short steps off, any other step is a stop exactly when no folded definition hides it.
+- Short steps take away just the routine stops, and keep any at which a folded definition has a name to announce.
+- At its last stop, a folded definition announces a surrounding name exactly when one of its equations solved an unknown in that name's type. That those are the types that read differently is only tested.
+- →, Home, 1, 2, 3 and Enter in the outline land on a stop, unless they're refused. Enter on a link opens any fold that hides the step it goes to.
+- It's only tested that a key lands on the right step, so that → misses no stop, and that ← lands on a stop at all.
+- It's also only tested which parts belong to each definition, which definitions a key folds, and that each equation is marked as the right kind, such as a number's.
 
-**Short steps pass over just the routine steps.**
-- While they're on, the stops are exactly the usual ones without the routine ones. A clash, the answer, and a stop at which a folded definition has a name to announce are always kept.
-- →, Home, 1, 2, 3 and Enter in the outline end at one of those stops, unless they're refused. That it's the right one, and where ← goes, is only tested.
-- Turning them on or off leaves the lesson's step, types, chains and folds as they were.
-- It's only tested that each equation is marked as the right kind, such as a number's, or that of a definition with no parameters.
-
-The proofs stop at the spans that a caption lights. Its words, and the drawing, are only tested.
+**Folding and short steps never move the lesson.** Folding or opening a definition, or turning short steps on or off, leaves the current step, its types and its chains as they were. That they change no other step is only tested.
 
 ## What's only tested
 The programs are random ones, and fourteen list recursions with a student's slips in them, such as `head` for `tail` or missing parentheses. About a thousand programs that have one slip are all tried, and those with two or three are sampled.
