@@ -19,3 +19,34 @@ Each of these was seen, and looks deliberate. The ones likeliest to hurt are fir
 6. **`++` and `::` group to the right together.** `"a" ++ "b" :: []` is a clash, and not a list of one text. README.md puts them on one level, and doesn't say which way any operator groups.
 
 The gap that a clash may name only correct lines is still there, as the owner has settled: with `head xs :: [insert x (tail xs)]` in `insert`, it names `<` and `[x]`, and the slip is a link in the left chain.
+
+## 2027-01-07, a second review, at 7b4f725
+One bug found.
+
+### Bug: a pasted line is shown but left out, so a program with a clash gets a type
+**Input.** Paste this, with a vertical tab as the line break after the comment, and press Ctrl-R and End. Word processors use that character or U+2028 for a soft line break, so a program that's copied from a slide or a handout can have one.
+
+    let inc x = x + 1 in
+    inc # the wrong argument
+      true
+
+In tmux: `printf 'let inc x = x + 1 in\ninc # the wrong argument\v  true' | tmux load-buffer -`, and then `tmux paste-buffer -p`.
+
+**The right answer** is the clash between `+` and `true` at step 31, which an ordinary line break gives. The editor shows the same three lines either way, so the teacher can't tell them apart, and rule 4 in NOTES.md says that a program with no type gets a clash. Pointing to the character as a mistake would do too.
+
+**What it did.** The editor says "Ready". The lesson shows `true` on its own row, with no line number, and ends at step 26 with "The program's type is Int -> Int. Every equation holds." Quitting prints the last two lines as one, with `�` between them.
+
+Form feed, U+0085, U+2028 and U+2029 do the same. So does a comment on a line of its own: `let x = 1 in\n# now hide it\vlet x = true in\nx + 1` gets Int, and should clash. Outside a comment, each but form feed is refused, as "`?` isn't part of the language", though no `?` is on the screen.
+
+### Tried
+- About 900 random programs, with comments, wide characters and `# given`, reading all 40,000 steps off a terminal. The list of parts changed just as each caption said, no solution held its own unknown, and no fresh unknown had been in an earlier caption. Folds and short steps changed no caption, light or type, but for what a fold announces. The stops of short steps, and what was announced of the outermost parameters, were right.
+- Clashes behind 40 nested uses of `map`, `compose`, `flip` and `swap`, and in state-passing code and Church numerals. Types that contain themselves 3,000 levels down. End and ← each took under a second.
+- Four kinds of nesting, 29,000 deep. All were read, and End was refused only for nested `fun`s. A paste 400,000 deep was undone, as NOTES.md says.
+- SIGTERM, SIGINT, SIGHUP and SIGQUIT in the editor, the menu and a lesson. Each printed the program. Ctrl-Z and `fg` came back to the same screen. Piped input and output are refused with a message.
+- `# given` in a text, after code, twice and above a blank line. Sixteen odd or mistaken programs, invalid UTF-8, right-to-left text, and other terminals' codes for Enter, Home and End.
+
+### For the owner to decide
+1. **A mistake can be hard to find.** Paste 32 lines with an undefined name on the first. The message says "Line 1", but the editor shows the last 12 lines, and has no line numbers. A no-break space is refused as "` ` isn't part of the language", and a byte order mark with nothing between the quotes.
+2. **With NO_COLOR set, one side of a clash can vanish into the other.** In `fun f -> f (f 1) 2`, `1` and the call around it are lit as one block. The caption still names both.
+3. **Backspace doesn't step back on a terminal that sends it as Ctrl-H,** though it deletes in the editor there. ← works.
+4. **A paste is slow on a terminal that sends it as keys.** 50 lines took under a second, 200 took 3 s, and 1,000 took 86 s.
