@@ -2,6 +2,7 @@
 import sockets { FakeSignals }
 import system { FakeEnv, FakeLog, FakeStdin, FakeStdout }
 import unix { FakeTerminal }
+import ./screens { end, pasted, run, soft_breaks }
 
 with Env = FakeEnv.new(),
   Log = FakeLog.new(),
@@ -43,4 +44,19 @@ test "the program is printed after either way of quitting" {
   Stdin.after(2s, each("q", "\x03"))
   _ = main()
   expect Stdout.out.ends_with("1 +\n2\n")
+}
+
+// What's left on the terminal once these keys have ended the program.
+fn printed_after(keys: Str) -> Text {
+  run_as_written()
+  Stdin.after(1s, keys)
+  _ = main()
+  output = Stdout.out.utf8() else panic("the output isn't text")
+  output.split_text("\x1b[?1049l").last() else panic("the screen was never left")
+}
+
+test "a soft line break is printed as an ordinary one" {
+  program = "let inc x = x + 1 in\ninc # the wrong argument{soft_breaks[each(0..5)]}  true"
+  expect printed_after("{pasted(program)}{run}{end}q")
+    == "let inc x = x + 1 in\ninc # the wrong argument\n  true\n"
 }

@@ -16,6 +16,11 @@ pub const run = "\x12"
 pub const open = "\x0f"
 pub const undo = "\x1a"
 
+// The line breaks that word processors write.
+pub const soft_breaks = ["\x0b", "\x0c", "\u{85}", "\u{2028}", "\u{2029}"]
+
+pub fn pasted(text: Str) -> Text { "\x1b[200~{text}\x1b[201~" }
+
 pub data Screen { app: App, session: ui.Session }
 
 pub fn Screen.new(program: Str, size: (Int, Int) = (80, 24)) -> Screen {
@@ -62,6 +67,11 @@ pub fn step_after(edit screen: Screen, pressed: Str) -> Size {
 
 pub fn numbers(ranges: [(Int, Int)]) -> List<Size> {
   ranges.flat_map(((first, last)) => List.filled_by(last - first + 1, n => Size(first + n)))
+}
+
+// The line numbers in the program's box, in a lesson.
+pub fn lines_in_view(frame: tui.Frame) -> List<Int> {
+  box_rows(frame, 0).filter_map(row => row.replace("⋮", "").cut(' ').0.to_int())
 }
 
 // The rows of the boxes below the program, with single spaces, and a bar between two boxes.
