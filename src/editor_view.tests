@@ -1,3 +1,5 @@
+import random
+import ./samples
 import ./screens { Screen, caption_text, end, lines_in_view, listed_rows, pasted, run, soft_breaks }
 
 // Pastes a program in which each ⏎ is one of the soft line breaks, and tries each of those in turn.
@@ -33,4 +35,50 @@ test "a text can't hold a soft line break" {
   expect screen.press("")
     .text()
     .contains("Line 1: This text needs a closing quote on the same line.")
+}
+
+// The rows that the editor draws, in a window that's too wide for any line to wrap.
+fn row_count(screen: Screen) -> Size { screen.app.editor.rows(1 << 20).0.size }
+
+test "no pasted character starts a row without starting a line" {
+  block = each(0..16)
+  characters = List.filled_by(4096, n => u32(block * 4096 + n)).filter_map(code => Char.of(code))
+  var screen = Screen.new("")
+  _ = screen.press(pasted("#{characters.map(c => "{c}x").join("")}"))
+  expect row_count(screen) == screen.app.editor.text().count("\n") + 1
+}
+
+// A line break, as it arrives in a paste and as it arrives as a key. Vertical tab and form feed
+// can't be typed, since they're Ctrl-K and Ctrl-L.
+const pasted_breaks = soft_breaks[..] + ["\r\n"]
+const typed_breaks = soft_breaks[2..] + ["\r"]
+
+test "a program is the same however its line breaks arrive" (seed: u64) {
+  var rng = random.new(seed)
+  is_pasted = rng.chance(0.5)
+  breaks = if is_pasted { pasted_breaks[..] } else { typed_breaks[..] }
+  var plain = "", sent = ""
+  for word in samples.sample(edit rng).natural_source().words() {
+    spaced = "{word} {samples.pick(edit rng, ["", "", "", "# note\n", "\n\n", "\n# given\n"])}"
+    plain.add(spaced)
+    for c in spaced.chars {
+      sent.add(if c == '\n' { breaks[rng.below(breaks.size)] } else { "{c}" })
+    }
+  }
+
+  var screen = Screen.new(""), wanted = Screen.new(plain)
+  _ = screen.press(if is_pasted { pasted(sent) } else { sent })
+  expect screen.app.editor.text() == plain
+  for typed in ["", "{run}d", end] {
+    expect screen.press(typed).runs() == wanted.press(typed).runs()
+  }
+}
+
+test "two line breaks of any kinds stay two" {
+  all = soft_breaks[..] + ["\r", "\n", "\r\n"]
+  (first, second) = (all[each(0..8)], all[each(0..8)])
+  if first == "\r" and second == "\n" { return }  // Together they're one.
+  var screen = Screen.new("")
+  _ = screen.press(each(pasted("1{first}{second}2"), pasted("1{first}") + pasted("{second}2")))
+  expect screen.app.editor.text() == "1\n\n2"
 }
