@@ -15,11 +15,13 @@
 9. Folding never hides a clash, or leaves a change to a surrounding name's type unannounced once the definition is finished. A caption that's taller than the window may still be cut short.
 10. Folding never moves the lesson, and changes no step's number, types, lights or chains.
 11. Turning short steps on or off never moves the lesson, and they change no step's number, types, lights or chains.
+12. The lines that the teacher sees are the lines whose types are worked out.
 
 ## Other rules that a user would notice
 - No file is read or written. A program is typed or pasted.
 - Every `let` is as general as it can be. A parameter has one type, and so has a `let rec` name inside its own definition.
 - `==` takes any two values of one type, even functions. `<` and `>` take only Int.
+- U+000B, U+000C, U+0085, U+2028 and U+2029 each become one ordinary line break as they enter the editor. On a terminal that sends a paste as keys, the first two are Ctrl-K and Ctrl-L, and never enter it.
 - A text stays on one line, and has no escapes.
 - A syntax mistake or an undefined name is shown in the editor, and the lesson doesn't start until it's mended.
 - Equations are solved from the inside out and from left to right, and solving stops at the first clash.

@@ -108,12 +108,36 @@ fn text_area(edit editor: tui.Editor, mistake: Mistake?, columns: Size, rows: Si
   })
 }
 
+// Word processors write these, and the screen starts a new row at each.
+const soft_line_breaks = ["\x0b", "\x0c", "\u{85}", "\u{2028}", "\u{2029}"]
+
+// The editor makes this one LF, whatever is beside it. A bare LF would merge with a CR before it.
+const line_break = "\r\n"
+
+// All that's typed or pasted comes through here, so the rest of the program only meets LF.
 fn handle_event(edit editor: tui.Editor, event: tui.Event, columns: Size) -> Bool {
   match event {
     :key(:enter, :plain) => editor.handle_event(:paste("\n"))
+    :paste(text) => editor.handle_event(:paste(without_soft_breaks(text)))
+    _ if is_typed_soft_break(event) => editor.handle_event(:paste(line_break))
     :key(:tab, :plain) => editor.handle_event(:paste("  "))
     :key(:up, :plain) => editor.move_by_row(false, columns)
     :key(:down, :plain) => editor.move_by_row(true, columns)
     else => editor.handle_event(event)
+  }
+}
+
+fn without_soft_breaks(text: Str) -> Text {
+  var plain = Text(text)
+  for soft_break in soft_line_breaks { plain = plain.replace(soft_break, line_break) }
+  plain
+}
+
+// Some terminals send a paste as keys. U+0085 is a control character, so it isn't read as one.
+fn is_typed_soft_break(event: tui.Event) -> Bool {
+  match event {
+    :key(:char(c), :plain) => soft_line_breaks.has("{c}")
+    :unknown(bytes) => soft_line_breaks.any(soft_break => soft_break.bytes == bytes)
+    else => false
   }
 }
