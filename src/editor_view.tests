@@ -82,3 +82,9 @@ test "two line breaks of any kinds stay two" {
   _ = screen.press(each(pasted("1{first}{second}2"), pasted("1{first}") + pasted("{second}2")))
   expect screen.app.editor.text() == "1\n\n2"
 }
+
+test "Enter adds a line after a paste, however that ended" {
+  var screen = Screen.new("")
+  _ = screen.press("{pasted("# note{each("\r", "\n", "\r\n", "\x0b")}")}\r1")
+  expect screen.app.editor.text() == "# note\n\n1"
+}
