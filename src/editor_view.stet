@@ -117,7 +117,7 @@ const line_break = "\r\n"
 // All that's typed or pasted comes through here, so the rest of the program only meets LF.
 fn handle_event(edit editor: tui.Editor, event: tui.Event, columns: Size) -> Bool {
   match event {
-    :key(:enter, :plain) => editor.handle_event(:paste("\n"))
+    :key(:enter, :plain) => editor.handle_event(:paste(line_break))
     :paste(text) => editor.handle_event(:paste(without_soft_breaks(text)))
     _ if is_typed_soft_break(event) => editor.handle_event(:paste(line_break))
     :key(:tab, :plain) => editor.handle_event(:paste("  "))
