@@ -2,7 +2,7 @@
 import sockets { FakeSignals }
 import system { FakeEnv, FakeLog, FakeStdin, FakeStdout }
 import unix { FakeTerminal }
-import ./screens { end, pasted, run, soft_breaks }
+import ./screens { clear, down, end, open, pasted, run, soft_breaks, undo }
 
 with Env = FakeEnv.new(),
   Log = FakeLog.new(),
@@ -59,4 +59,30 @@ test "a soft line break is printed as an ordinary one" {
   program = "let inc x = x + 1 in\ninc # the wrong argument{soft_breaks[each(0..5)]}  true"
   expect printed_after("{pasted(program)}{run}{end}q")
     == "let inc x = x + 1 in\ninc # the wrong argument\n  true\n"
+}
+
+const quit = "\x11"
+const first_example = "{open}\r"
+const second_example = "{open}{down}\r"
+
+test "the programs that were replaced are printed first, oldest first" {
+  expect printed_after("1 + 2{clear}not true{first_example}{run}{each("q", "\x03", quit)}")
+    == "1 + 2\n# ----\nnot true\n# ----\nlet id x = x in\n(id 1, id true)\n"
+}
+
+test "they're printed after a signal too" {
+  Signals.after(2s, each(:term, :hup, :int))
+  expect printed_after("1 + 2{clear}3") == "1 + 2\n# ----\n3\n"
+}
+
+test "only her own programs are kept, and each is printed once" {
+  (typed, printed) = each(
+    ("1 + 2{first_example}{undo}", "1 + 2\n"),
+    ("1 +{clear}", "1 +\n"),
+    ("{first_example}{second_example}", "fun f g x -> f (g x)\n"),
+    ("{second_example} 1{clear}", "fun f g x -> f (g x) 1\n"),
+    ("1{clear}2{clear}1{clear} \r{clear} ", "2\n# ----\n1\n"),
+    (" {clear}{first_example}{clear}", ""),
+  )
+  expect printed_after("{typed}{quit}") == printed
 }

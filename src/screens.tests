@@ -14,6 +14,7 @@ pub const home = "\x1b[H"
 pub const escape = "\x1b"
 pub const run = "\x12"
 pub const open = "\x0f"
+pub const clear = "\x0e"
 pub const undo = "\x1a"
 
 // The line breaks that word processors write.
