@@ -2,7 +2,8 @@
 import sockets { FakeSignals }
 import system { FakeEnv, FakeLog, FakeStdin, FakeStdout }
 import unix { FakeTerminal }
-import ./screens { clear, down, end, open, pasted, run, soft_breaks, undo }
+import ./examples { Example }
+import ./screens { Screen, clear, down, end, open, pasted, run, soft_breaks, undo }
 
 with Env = FakeEnv.new(),
   Log = FakeLog.new(),
@@ -85,4 +86,41 @@ test "only her own programs are kept, and each is printed once" {
     (" {clear}{first_example}{clear}", ""),
   )
   expect printed_after("{typed}{quit}") == printed
+}
+
+// With so few things to type, the same program often comes up twice.
+type Action = one | space | paste(Example) | erase | take_back | teach | start_anew | load(Example)
+type Actions = List<Action> where it.size <= 16
+
+fn keys_for(action: Action) -> Text {
+  match action {
+    :one => "1"
+    :space => " "
+    :paste(example) => pasted(example.program)
+    :erase => "\x7f"
+    :take_back => undo
+    :teach => "{run}e"
+    :start_anew => clear
+    :load(example) => "{open}{down.repeat(Int(example))}\r"
+  }
+}
+
+test "no program of hers is lost, whatever she does before she quits" (actions: Actions) {
+  // A second copy of the editor tells what each action replaces.
+  var screen = Screen.new(""), wanted = List<Text>()
+  for action in actions {
+    program = screen.app.editor.text()
+    is_example = Example.all.any(example => example.program == program)
+    if action is :start_anew | :load(_) and not is_example { wanted.push(program) }
+    _ = screen.press(keys_for(action))
+  }
+
+  wanted.push(screen.app.editor.text())
+  var sections = List<Text>()
+  for at, program in wanted {
+    if not program.is_blank() and not wanted[at + 1..].has(program) { sections.push("{program}\n") }
+  }
+
+  typed = actions.map(action => keys_for(action)).join("")
+  expect printed_after("{typed}{quit}") == sections.join("# ----\n")
 }
