@@ -16,6 +16,7 @@
 10. Folding never moves the lesson, and changes no step's number, types, lights or chains.
 11. Turning short steps on or off never moves the lesson, and they change no step's number, types, lights or chains.
 12. The lines that the teacher sees are the lines whose types are worked out.
+13. Loading an example or pressing Ctrl-N never loses a program of hers: it's printed when she quits.
 
 ## Other rules that a user would notice
 - No file is read or written. A program is typed or pasted.
@@ -34,7 +35,8 @@
 - Only the conflict that the chains follow is blamed. If two slips conflict in one equation, mending the first shows the second.
 - A type of more than about 200 characters is cut short with `…`, and so is one of about 80 in a chain. So is a caption that needs more than a third of the screen, which two such types can fill.
 - A caption that would list more than five unknowns or pieces names three, and counts the rest. All the pieces are still lit.
-- In a lesson, Ctrl-Z suspends the program, as it does in a shell. Ctrl-C quits from anywhere, and prints the program.
+- In a lesson, Ctrl-Z suspends the program, as it does in a shell. Ctrl-C quits from anywhere, and prints the programs.
+- Two programs count as the same, or one counts as an example, only if their texts are equal to the last space and line break.
 - End pauses each time the types grow by 100,000 nodes, and goes on when it's pressed again.
 - A program has no size limit, but a key in a lesson that needs more than 5 seconds or about 512 MB is refused, and the lesson stays at its step, with its folds and its outline as they were. Only End pauses, so a step over a huge folded definition may be refused.
 - The step's title tells of a pause or a refusal only until the next move, and not when it's reached another way.

@@ -66,7 +66,7 @@ Every step keeps its number, and both lists keep their rows. Enter on a link goe
 | | Tab | Switches between the chains |
 | | Enter | Rewinds to when that link's equation was solved, and opens whatever hides that step. End returns to the clash |
 
-Your program is printed when you quit, so you can paste it in next time.
+Your program is printed when you quit, so you can paste it in next time. Before it come any that Ctrl-O or Ctrl-N replaced, oldest first, unless they were blank or exactly an example. The line `# ----` goes between programs, and one that comes up more than once is printed only in its last place.
 
 ## The language
 | | |
@@ -113,6 +113,8 @@ The proofs start from the equations that the source demands, and stop at which p
 - It's also only tested which parts belong to each definition, which definitions a key folds, and that each equation is marked as the right kind, such as a number's.
 
 **Folding and short steps never move the lesson.** Folding or opening a definition, or turning short steps on or off, leaves the current step, its types and its chains as they were. That they change no other step is only tested.
+
+**Loading an example or pressing Ctrl-N loses no program.** The one that's replaced is kept, unless it's blank or an example, and so are all that were kept before. The list to print has each of those, and ends with the editor's unless that's blank. The rest of its order, and the printing, are only tested.
 
 ## What's only tested
 The programs are random ones, and fourteen list recursions with a student's slips in them, such as `head` for `tail` or missing parentheses. About a thousand programs that have one slip are all tried, and those with two or three are sampled.

@@ -2,6 +2,7 @@
 import tasks
 import extra/tui
 import ./demands { DemandId }
+import ./examples { Example }
 import ./folds { Change, Folds }
 import ./lesson { Lesson, Stage }
 import ./outline { Entry, EntryId }
@@ -16,6 +17,8 @@ pub data App {
   viewer: Viewer? = none,
   // The selected row of the menu of examples, while that's open.
   chosen_example: Size? = none,
+  // The teacher's own programs that `load` has replaced, oldest first.
+  kept: List<Text> = [],
 }
 
 pub fn App.new(program: Str) -> App { App { editor: tui.Editor.with_text(program, []) } }
@@ -27,10 +30,30 @@ pub fn App.mistake(self) -> Mistake? {
 
 // Replaces the program in one step, which can be undone.
 pub fn App.load(edit self, program: Str) {
+  // No program of the teacher's is lost, whether it was kept already or is in the editor.
+  spec replaced = (old @editor).text()
+  claim every each in old @kept { @kept.has(each) }
+  claim replaced.is_blank()
+    or Example.all.any(example => example.program == replaced)
+    or @kept.has(replaced)
+
+  if not is_example(@editor.text()) { @kept = @programs() }
   @editor.end_undo_step()
   _ = @editor.replace(0, @editor.text().size, program)
   @editor.end_undo_step()
   @chosen_example = none
+}
+
+fn is_example(program: Str) -> Bool { Example.all.any(example => example.program == program) }
+
+// The kept programs, and then the editor's unless it's blank. A text is only in its last place.
+pub fn App.programs(self) -> List<Text> {
+  claim every each in @kept { result.has(each) }
+  claim @editor.text().is_blank() or result.last() == @editor.text()
+
+  current = @editor.text()
+  if current.is_blank() { return @kept }
+  @kept.filter(each => each != current) + [current]
 }
 
 // Stays in the editor if the program has a mistake.

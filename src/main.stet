@@ -31,11 +31,15 @@ fn run_on_screen(edit app: App) -> ui.Ending {
   ending
 }
 
-// Leaves the program in the terminal's scrollback, so that quitting by accident doesn't lose it.
-fn print_program(program: Str) {
-  if program.is_blank() { return }
+// Leaves the programs in the terminal's scrollback, so that quitting by accident loses none.
+fn print_programs(programs: [Text]) {
+  if programs.is_empty() { return }
+  io.write_stdout(programs.map(program => printable(program)).join("# ----\n"))
+}
+
+fn printable(program: Str) -> Text {
   lines = program.lines().map(line => printf.replace_control_chars(line.replace("\t", "  ")))
-  io.write_stdout("{lines.join("\n")}\n")
+  "{lines.join("\n")}\n"
 }
 
 fn main() -> u8 {
@@ -45,7 +49,7 @@ fn main() -> u8 {
     return io.report(1, "typelive: can't use the terminal: {e}")
   }
 
-  print_program(app.editor.text()) catch e {
+  print_programs(app.programs()) catch e {
     return io.report(1, "typelive: can't print the program: {e}")
   }
 
