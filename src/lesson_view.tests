@@ -1,5 +1,8 @@
+import random
 import ./examples { Example }
-import ./screens { Screen, down, end, lines_in_view, right, run }
+import ./exercises
+import ./samples
+import ./screens { Screen, down, end, lines_in_view, right, run, up }
 
 test "the program's box shows all of a definition that fits" {
   var screen = Screen.new(Example.given.program)
@@ -18,4 +21,62 @@ test "the program's box shows what a step lights, or as much as fits from its st
 test "the program's box shows both sides of a clash" {
   var screen = Screen.new("let inc x = x + 1 in\n" + "let b = 1 in\n".repeat(10) + "inc true")
   expect lines_in_view(screen.press("{run}{end}")) == [1, 2, 3, 10, 11, 12]
+}
+
+// A random program with `gaps` between its words, so that its pieces take many rows.
+fn spread_out(edit rng: random.Rng, gaps: [Text]) -> Text {
+  sample = if rng.chance(0.5) { samples.sample(edit rng) } else { exercises.with_slips(edit rng) }
+  sample.natural_source().words().map(word => "{word}{samples.pick(edit rng, gaps)}").join("")
+}
+
+// These reach steps, picked parts and definitions, clashes and links.
+fn wandering_keys(edit rng: random.Rng) -> List<Text> {
+  choices: List<Text> = [right.repeat(3), up, down, down, "\t", "d", "2", "3", end]
+  List.filled_by(25, _ => samples.pick(edit rng, choices))
+}
+
+// For each row of the program's box, whether any of it is lit or underlined.
+fn marked_rows(frame: tui.Frame) -> List<Bool> {
+  rows = frame.runs()[2..]
+  count = rows.find_where(row => row.any(each => each.text.contains("╰"))) else panic("no box")
+  rows[..count].map(row => row.any(each => each.style.reverse or each.style.underline))
+}
+
+test "the box shows as much of the lit source as it has rows for, even if lines wrap" (seed: u64) {
+  var rng = random.new(seed)
+  program = spread_out(edit rng, [" ", " ", "       ", "       ", "\n"])
+  (columns, rows) = (rng.between(24, 80), rng.between(24, 36))
+  var screen = Screen.new(program, (columns, rows))
+  var tall = Screen.new(program, (columns, 24 + 4 * program.words().count()))
+  for typed in [Text(run)] + wandering_keys(edit rng) {
+    (shown, all) = (marked_rows(screen.press(typed)), marked_rows(tall.press(typed)))
+    expect shown.size == min(all.size, rows / 4)
+    expect shown.count(is_marked => is_marked) == min(all.count(is_marked => is_marked), shown.size)
+  }
+}
+
+test "of the lit lines, those nearest to where a piece starts are shown first" (seed: u64) {
+  var rng = random.new(seed)
+  program = spread_out(edit rng, [" ", "\n", "\n", "\n\n"])
+  var screen = Screen.new(program, (200, 24))
+  for typed in [Text(run)] + wandering_keys(edit rng) {
+    shown = lines_in_view(screen.press(typed))
+    viewer = screen.app.viewer else panic("there's no lesson")
+    caption = with_pick_lit(viewer, caption_of(viewer))
+    var pieces = caption.lights.map(light => light.span)
+    if caption.subject is some(subject) { pieces.push(subject) }
+
+    starts = pieces.map(piece => piece.line_in(program))
+    lit = pieces.flat_map(piece => {
+      List.filled_by(piece.text_in(program).count("\n") + 1, n => piece.line_in(program) + n)
+    })
+
+    for left_out in lit.filter(line => not shown.has(line)) {
+      expect shown.all(line => lit.has(line) and gap(line, starts) <= gap(left_out, starts))
+    }
+  }
+}
+
+fn gap(line: Int, starts: [Int]) -> Int {
+  starts.map(start => (line - start).abs()).min() else panic("a lit line is in a piece")
 }
