@@ -17,6 +17,7 @@
 11. Turning short steps on or off never moves the lesson, and they change no step's number, types, lights or chains.
 12. The lines that the teacher sees are the lines whose types are worked out.
 13. Loading an example or pressing Ctrl-N never loses a program of hers: it's printed when she quits.
+14. If the lit and underlined source fits in the program's box, all of it is in view.
 
 ## Other rules that a user would notice
 - No file is read or written. A program is typed or pasted.
@@ -27,6 +28,7 @@
 - A syntax mistake or an undefined name is shown in the editor, and the lesson doesn't start until it's mended.
 - Equations are solved from the inside out and from left to right, and solving stops at the first clash.
 - A step or a link underlines the part that it's about, unless that's just what is lit. An operator is lit for its result as for its operands, and the rest of its expression is underlined.
+- The program's box has at most a quarter of the window's rows. It shows the row where each lit or underlined piece starts, then the pieces' other rows, and only then the rest. Within each of those, a row that's nearer to any piece's start comes first, and in a tie the earlier one. A blank line inside a piece counts as one of its rows.
 - When two unknowns are equal, the one with the lower number stays.
 - A chain goes inside a general definition only for something that was demanded there. Otherwise it passes through the use's own copy.
 - If a type would contain itself, both chains lead to where that unknown came from. The clash names and lights each piece that makes the one type deeper than the other, and each is one that a link cites.

@@ -1,6 +1,6 @@
 # Types Worked Out Live
 
-A full-screen terminal program for showing how a compiler works out types that nobody wrote down. Type a short program, and step through three stages: each part gets an unknown type, the source demands equations, and those are solved one at a time. Each step lights the source behind it. On a clash, you can follow both chains of reasoning back to the source that demanded each type.
+A full-screen terminal program for showing how a compiler works out types that nobody wrote down. Type a short program, and step through three stages: each part gets an unknown type, the source demands equations, and those are solved one at a time. Each step lights the source behind it, and keeps all of that in view if it fits. On a clash, you can follow both chains of reasoning back to the source that demanded each type.
 
     stet build
     tmp/main
@@ -115,6 +115,8 @@ The proofs start from the equations that the source demands, and stop at which p
 **Folding and short steps never move the lesson.** Folding or opening a definition, or turning short steps on or off, leaves the current step, its types and its chains as they were. That they change no other step is only tested.
 
 **Loading an example or pressing Ctrl-N loses no program.** The one that's replaced is kept, unless it's blank or an example, and so are all that were kept before. The list to print has each of those, and ends with the editor's unless that's blank. The rest of its order, and the printing, are only tested.
+
+**The program's box shows lit source first.** It fills its rows, and never shows one that's outside all the lit and underlined pieces while it leaves out a row of one. Which rows each piece is on, and which of them come first if they don't all fit, are only tested.
 
 ## What's only tested
 The programs are random ones, and fourteen list recursions with a student's slips in them, such as `head` for `tail` or missing parentheses. About a thousand programs that have one slip are all tried, and those with two or three are sampled.

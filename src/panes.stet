@@ -60,8 +60,8 @@ fn clipped(runs: [Run], columns: Size) -> List<Run> {
 // One row of the program on the screen. `start` is its offset in the source.
 type SourceRow { line_number: Int?, start: Size, runs: List<Run> }
 
-// The program with its line numbers. If it doesn't fit, just the rows nearest to what's lit are
-// shown, so that both sides of a clash are in view however far apart they are. Returns the box's
+// The program with its line numbers. If it doesn't fit, the rows of what's lit or underlined come
+// first, so that both sides of a clash are in view however far apart they are. Returns the box's
 // height.
 pub fn source(text: Str, caption: Caption, columns: Size, max_rows: Size) -> Size {
   digit_count = "{text.count("\n") + 1}".size
@@ -72,8 +72,12 @@ pub fn source(text: Str, caption: Caption, columns: Size, max_rows: Size) -> Siz
     caption.lights.map(light => light.span)
   }
 
-  lit_rows = spans.map(span => all.partition_point(row => row.start <= span.start) - 1)
-  shown = nearest(all.size, lit_rows, max_rows)
+  pieces = spans.map(span => Piece {
+    first: all.partition_point(row => row.start <= span.start) - 1,
+    last: all.partition_point(row => row.start < span.end) - 1,
+  })
+
+  shown = rows_to_show(all.size, pieces, max_rows)
   ui.column(height: :fixed(shown.size + border), () => {
     rows("Program", shown.size, 0, (index, _) => {
       row = all[shown[index]]
@@ -102,15 +106,31 @@ fn source_rows(text: Str, ranges: [StyledRange], columns: Size) -> List<SourceRo
   all
 }
 
-// Picks at most `limit` of the first `count` numbers, by how near they are to any of `targets`.
-fn nearest(count: Size, targets: [Int], limit: Size) -> List<Size> {
-  distance =
-    List.filled_by(count, index => targets.map(target => (index - target).abs()).min() else index)
-  List
-    .filled_by(count, index => Size(index))
-    .sorted_by(index => distance[index])
-    .first_items(limit)
-    .sorted()
+// The rows that a lit or underlined piece of source is on.
+type Piece { first: Int, last: Int }
+
+// Picks at most `limit` of `count` rows: the pieces' rows before any other, and of either kind
+// those nearest to where a piece starts.
+fn rows_to_show(count: Size, pieces: [Piece], limit: Size) -> List<Size> {
+  claim result.size == min(count, limit)
+
+  // No row is shown that's outside all the pieces, while a row of one is left out.
+  claim every piece in pieces {
+    every row in 0..count {
+      if piece.first <= row <= piece.last and not result.has(row) {
+        every shown in result {
+          any other in pieces { other.first <= shown <= other.last }
+        }
+      }
+    }
+  }
+
+  ranks = List.filled_by(count, row => {
+    is_outside = not pieces.any(piece => piece.first <= row <= piece.last)
+    (is_outside, pieces.map(piece => (row - piece.first).abs()).min() else row)
+  })
+
+  List.filled_by(count, row => Size(row)).sorted_by(row => ranks[row]).first_items(limit).sorted()
 }
 
 // A range is drawn over any longer one, so an operator shows inside its underlined expression.
