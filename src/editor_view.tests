@@ -88,3 +88,25 @@ test "Enter adds a line after a paste, however that ended" {
   _ = screen.press("{pasted("# note{each("\r", "\n", "\r\n", "\x0b")}")}\r1")
   expect screen.app.editor.text() == "# note\n\n1"
 }
+
+test "Ctrl-R goes to a mistake that's out of view" {
+  program = "let a = oops in\n" + "let b = 1 in\n".repeat(30) + "a"
+  var screen = Screen.new("")
+  expect not screen.press(pasted(program)).text().contains("let a = oops in")
+  expect screen.app.editor.before_cursor == program
+
+  frame = screen.press(run)
+  expect frame.text().lines()[2].starts_with("│ let a = oops in") and frame.cursor == (10, 2)
+  expect frame.text().contains("Line 1: `oops` isn't defined here.")
+  expect screen.press("1 + ").text().contains("let a = 1 + oops in")
+}
+
+test "a refused character that can't be seen is named by its code" {
+  (program, message) = each(
+    ("1\u{a0}+ 2", "Line 1: U+00A0 isn't part of the language."),
+    ("\u{feff}1 + 2", "Line 1: U+FEFF isn't part of the language."),
+    ("“hi”", "Line 1: `“` isn't part of the language."),
+  )
+  var screen = Screen.new("")
+  expect screen.press(pasted(program)).text().contains(message)
+}
