@@ -1,6 +1,8 @@
 import random
 import ./samples
-import ./screens { Screen, caption_text, end, lines_in_view, listed_rows, pasted, run, soft_breaks }
+import ./screens {
+  Screen, caption_text, end, lines_in_view, listed_rows, pasted, run, soft_breaks, undo, up,
+}
 
 // Pastes a program in which each ⏎ is one of the soft line breaks, and tries each of those in turn.
 fn with_soft_breaks(program: Str) -> Screen {
@@ -109,4 +111,33 @@ test "a refused character that can't be seen is named by its code" {
   )
   var screen = Screen.new("")
   expect screen.press(pasted(program)).text().contains(message)
+}
+
+const slips: List<Text> = ["oops", "$", "2x", "\"open", "\u{a0}", "“", ")", "in"]
+
+test "Ctrl-R, and nothing else, shows where any mistake starts" (seed: u64) {
+  var rng = random.new(seed)
+  filler = "let b = (\"é\", [1, 2, 3]) in\n".repeat(rng.below(30))
+  before = "{filler}let a ={" 1 +".repeat(rng.below(30))} "
+  program = "{before}{samples.pick(edit rng, slips)} in\n{filler}a"
+  var screen = Screen.new("", (rng.between(20, 100), rng.between(12, 40)))
+  _ = screen.press(pasted(program))
+  expect screen.app.editor.before_cursor == program
+
+  frame = screen.press("{up.repeat(rng.below(60))}{run}")
+  expect screen.app.editor.before_cursor == before and screen.app.editor.text() == program
+  (column, row) = frame.cursor else panic("there's no cursor")
+  runs = frame.runs()[row]
+  underlined = runs.find_where(each => each.style.underline) else panic("it's out of view")
+  expect tui.row_width(runs[..underlined]) == column
+
+  // It isn't a change, so the paste is still the one to undo.
+  _ = screen.press(undo)
+  expect screen.app.editor.text() == ""
+}
+
+test "Ctrl-R leaves the cursor in a blank program, where no mistake is shown" {
+  var screen = Screen.new("\n\n ")
+  _ = screen.press(run)
+  expect screen.app.editor.after_cursor == "" and screen.app.viewer is none
 }
