@@ -25,7 +25,8 @@
 - `==` takes any two values of one type, even functions. `<` and `>` take only Int.
 - U+000B, U+000C, U+0085, U+2028 and U+2029 each become one ordinary line break as they enter the editor. On a terminal that sends a paste as keys, the first two are Ctrl-K and Ctrl-L, and never enter it.
 - A text stays on one line, and has no escapes.
-- A syntax mistake or an undefined name is shown in the editor, and the lesson doesn't start until it's mended.
+- A syntax mistake or an undefined name is shown in the editor, and the lesson doesn't start until it's mended. Ctrl-R then goes to the start of its underline, or to the character before if the two are drawn as one. In a blank program it does nothing.
+- A refused character is named by its code, such as U+00A0, if it's a space, a control or otherwise invisible, or is private or unassigned. An accent on its own is quoted.
 - Equations are solved from the inside out and from left to right, and solving stops at the first clash.
 - A step or a link underlines the part that it's about, unless that's just what is lit. An operator is lit for its result as for its operands, and the rest of its expression is underlined.
 - The program's box has at most a quarter of the window's rows. It shows the row where each lit or underlined piece starts, then the pieces' other rows, and only then the rest. Within each of those, a row that's nearer to any piece's start comes first, and in a tie the earlier one. A blank line inside a piece counts as one of its rows.

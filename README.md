@@ -46,7 +46,7 @@ Every step keeps its number, and both lists keep their rows. Enter on a link goe
 ## Keys
 | Where | Key | What it does |
 |-|-|-|
-| Editor | Ctrl-R | Starts working out the types |
+| Editor | Ctrl-R | Starts working out the types, or puts the cursor at the mistake |
 | | Ctrl-O, Ctrl-N | Loads one of nine examples, or clears the program |
 | | Ctrl-Z | Undoes a change, including those two |
 | | Ctrl-Q | Quits |

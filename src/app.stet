@@ -56,9 +56,13 @@ pub fn App.programs(self) -> List<Text> {
   @kept.filter(each => each != current) + [current]
 }
 
-// Stays in the editor if the program has a mistake.
+// Stays in the editor if the program is blank or has a mistake, and moves the cursor to a mistake.
 pub fn App.start_lesson(edit self) {
-  lesson = Lesson.new(@editor.text()) catch _ { return }
+  if @editor.text().is_blank() { return }
+  lesson = Lesson.new(@editor.text()) catch mistake {
+    return @editor.set_cursor(mistake.span.start)
+  }
+
   @viewer = Viewer { lesson, folds: Folds.new(outline.entries(lesson.program)) }
 }
 

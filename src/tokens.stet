@@ -1,5 +1,6 @@
 // Splits a program into words and symbols.
 import scan
+import unicode
 import ./source { Mistake, Span }
 
 // `fixed` is a keyword or a symbol.
@@ -53,8 +54,15 @@ fn read_token(edit input: scan.Scanner, first: u8) -> TokenKind {
     if input.eat(symbol) { return :fixed }
   }
 
-  _ = input.next()
-  fail mistake_since(input, start, "`{input.text_since(start)}` isn't part of the language.")
+  refused = input.next() else panic("a token has a first character")
+  name = if is_visible(refused) { "`{refused}`" } else { "U+{Int(refused).hex(4).upper_ascii()}" }
+  fail mistake_since(input, start, "{name} isn't part of the language.")
+}
+
+fn is_visible(c: Char) -> Bool {
+  // Unicode counts these as symbols: a braille blank, a lost picture's place and a null notehead.
+  if c is '\u{2800}' | '\u{fffc}' | '\u{1d159}' { return false }
+  unicode.is_printable(c) and not unicode.is_default_ignorable(c)
 }
 
 fn mistake_since(input: scan.Scanner, start: Size, message: Str) -> Mistake {
