@@ -63,11 +63,13 @@ fn doubling_chain(levels: Int) -> Text {
   "fun {names} -> [(a0, b0) == (b0, c0),\n{pairs.join(",\n")},\na{levels} < 1, not c{levels}]"
 }
 
-fn main() {
+// Starts the program, has `use` type into it, and presses `q`. Returns what's left on the terminal.
+fn printed_after<E>(use: fn(net.Conn, edit tui.Pane) fails E) -> Text {
   program = settings.program("PROGRAM") else panic("PROGRAM isn't set")
   options = exec.Start {
     input: :terminal,
     output: :terminal,
+    error: :terminal,
     rows: 24,
     columns: 80,
     input_permit: exec.any_input(),
@@ -79,6 +81,33 @@ fn main() {
   terminal = Exec.stream(child, :input) else panic("it has no terminal")
   var screen = tui.Pane.new(80, 24, 0)
   wait_for(terminal, edit screen, "Program")
+  use(terminal, edit screen)
+  terminal.add("q".bytes)
+
+  // Read to the end, since it can't end while the terminal's buffer is full.
+  var output = List<u8>()
+  while tasks.limit_waits(10s, () => terminal.next()) is some(more) { output.extend(more) }
+  if not exec.wait_for_end(child) is :exited(0) { panic("it didn't end cleanly") }
+  (_, printed) = output.cut_bytes("\x1b[?1049l")
+  (printed else panic("it didn't leave its screen")).utf8_lossy().replace("\r\n", "\n")
+}
+
+fn check_refused_clash() {
+  program = "let id x = x in not ({"id ".repeat(18)}1)"
+  printed = printed_after((terminal, edit screen) => {
+    terminal.add("{program}{run}{end}".bytes)
+    wait_for(
+      terminal,
+      edit screen,
+      "Step 0: that's too much to work out, so we've stayed here",
+      30s,
+    )
+  })
+
+  if printed != "{program}\n" { panic("a refusal left this behind: {printed}") }
+}
+
+fn check_lessons(terminal: net.Conn, edit screen: tui.Pane) {
   terminal.add("1 +".bytes)
   wait_for(terminal, edit screen, "Expected a value")
   terminal.add(backspace.bytes)
@@ -140,9 +169,9 @@ fn main() {
       + "let g x = g (g x) in\n".repeat(15)
       + "f (g 1) == a",
   )
-  terminal.add("q".bytes)
+}
 
-  // Read to the end, since it can't end while the terminal's buffer is full.
-  while tasks.limit_waits(10s, () => terminal.next()) is not none {}
-  if not exec.wait_for_end(child) is :exited(0) { panic("it didn't end cleanly") }
+fn main() {
+  check_refused_clash()
+  _ = printed_after((terminal, edit screen) => check_lessons(terminal, edit screen))
 }
