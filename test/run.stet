@@ -25,21 +25,26 @@ fn step_title(screen: tui.Pane) -> Text {
   screen.frame(0).text().lines().first_where(line => line.contains("Step ")) else ""
 }
 
-// Presses End until that's refused. Each press has to be answered, and the lesson has to go on.
-fn check_huge(terminal: net.Conn, edit screen: tui.Pane, program: Str) {
-  terminal.add("e{clear}\x1b[200~{program}\x1b[201~{run}".bytes)
-  wait_for(terminal, edit screen, "Nobody wrote any types")
-  while not step_title(screen).contains("that's too much to work out") {
-    earlier = step_title(screen)
-    terminal.add(end.bytes)
-    while step_title(screen) == earlier or not step_title(screen).ends_with("╮") {
-      output = tasks.limit_waits(30s, () => terminal.next()) catch _ { none }
-      _ = screen.push(output else panic("End wasn't answered at {earlier}"))
+// Presses End until that's refused. Each press has to be answered, the lesson has to go on, and
+// only the program may be left on the terminal.
+fn check_huge(program: Str) {
+  printed = printed_after((terminal, edit screen) => {
+    terminal.add("\x1b[200~{program}\x1b[201~{run}".bytes)
+    wait_for(terminal, edit screen, "Nobody wrote any types")
+    while not step_title(screen).contains("that's too much to work out") {
+      earlier = step_title(screen)
+      terminal.add(end.bytes)
+      while step_title(screen) == earlier or not step_title(screen).ends_with("╮") {
+        output = tasks.limit_waits(30s, () => terminal.next()) catch _ { none }
+        _ = screen.push(output else panic("End wasn't answered at {earlier}"))
+      }
     }
-  }
 
-  terminal.add("{home}1".bytes)
-  wait_for(terminal, edit screen, "Step 1 ─")
+    terminal.add("{home}1".bytes)
+    wait_for(terminal, edit screen, "Step 1 ─")
+  })
+
+  if printed != "{program}\n" { panic("a refusal left this behind: {printed}") }
 }
 
 // Solving the given definition is too much, so a move past it is refused, and opens nothing.
@@ -150,28 +155,41 @@ fn check_lessons(terminal: net.Conn, edit screen: tui.Pane) {
   wait_for(terminal, edit screen, "Working it out also made `m` : Bool.")
   terminal.add(left.bytes)
   wait_for(terminal, edit screen, "Working it out also made `n` : Int.")
+}
+
+// A paste that overflows the stack is a bug, and not a refusal.
+fn check_bug_is_reported() {
+  printed = printed_after((terminal, edit screen) => {
+    terminal.add("1\x1b[200~+{"(".repeat(400_000)}\x1b[201~{run}".bytes)
+    wait_for(terminal, edit screen, "Nobody wrote any types")
+  })
+
+  if not printed.contains("src/syntax.stet") or not printed.ends_with("\n1\n") {
+    panic("a bug wasn't reported: {printed}")
+  }
+}
+
+fn main() {
+  // The first program that was cleared comes first, with nothing about the refusals above it.
+  printed = printed_after((terminal, edit screen) => check_lessons(terminal, edit screen))
+  if not printed.starts_with("1 \n# ----\nlet id x = x in\n")
+      or not printed.ends_with(" m in 1\n") {
+    panic("it printed more or less than the programs")
+  }
+
+  check_bug_is_reported()
+  check_refused_clash()
 
   // With each line of these, what doubles is a chain, a type, or the time to compare two types.
   wide = "let a = head [] in\n" + "let a = (a, a) in\n".repeat(16)
-  check_huge(terminal, edit screen, doubling_chain(24))
+  check_huge(doubling_chain(24))
+  check_huge("let f x = [x] in\n" + "let f x = f (f x) in\n".repeat(60) + "f")
   check_huge(
-    terminal,
-    edit screen,
-    "let f x = [x] in\n" + "let f x = f (f x) in\n".repeat(60) + "f",
-  )
-  check_huge(
-    terminal,
-    edit screen,
     wide
       + "let f x = (x, x) in\n"
       + "let f x = f (f x) in\n".repeat(4)
       + "let g x = [x] in\n"
       + "let g x = g (g x) in\n".repeat(15)
-      + "f (g 1) == a",
+      + "f (g 1) == a"
   )
-}
-
-fn main() {
-  check_refused_clash()
-  _ = printed_after((terminal, edit screen) => check_lessons(terminal, edit screen))
 }
