@@ -41,7 +41,8 @@
 - In a lesson, Ctrl-Z suspends the program, as it does in a shell. Ctrl-C quits from anywhere, and prints the programs.
 - Two programs count as the same, or one counts as an example, only if their texts are equal to the last space and line break.
 - End pauses each time the types grow by 100,000 nodes, and goes on when it's pressed again.
-- A program has no size limit, but a key in a lesson that needs more than 5 seconds or about 512 MB is refused, and the lesson stays at its step, with its folds and its outline as they were. Only End pauses, so a step over a huge folded definition may be refused.
+- A program has no size limit, but a key in a lesson that needs more than 5 seconds or about 512 MB is refused, and the lesson stays at its step, with its folds and its outline as they were. Only End pauses, so a step over a huge folded definition may be refused. On a small machine, so is a key that takes the process past three quarters of the memory that it may use.
+- A refusal leaves nothing on the terminal after quitting. A bug is reported there, above the programs.
 - The step's title tells of a pause or a refusal only until the next move, and not when it's reached another way.
 - Nesting that overflows the stack, which takes more than 30,000 levels, is reported as a bug, and the key or paste is undone.
 - The outline opens with its first row picked each time, and lights nothing until ↑ or ↓ is pressed. A row's line is that of its name. Tab does nothing there.

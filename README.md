@@ -129,7 +129,7 @@ The programs are random ones, and fourteen list recursions with a student's slip
 - After random folds and moves, with short steps on and off, the step, the folds, the rows of both lists and the announced names agree with a slow model. Folding changes no stop's lights, and short steps change nothing below the top line.
 - Deep programs are read the same with all their parentheses as with the fewest.
 - The captions and the screen, including random keys in the editor and the lesson, in windows of random sizes.
-- A key that would take too much time or memory is refused, and the lesson goes on.
+- A key that would take too much time or memory is refused, the lesson goes on, and nothing about it is printed on quitting.
 
 Outside the chains and the blame, indexes and arithmetic are checked as the program runs. So is that an equation names only the program's parts, and that a definition's general unknowns are still unsolved when it's copied. If a check fails, that key is undone and the lecture goes on.
 
@@ -143,6 +143,7 @@ Outside the chains and the blame, indexes and arithmetic are checked as the prog
 | outline, folds, fold_rules | The definitions, what folding them hides, and what's claimed of that |
 | pace | Which steps are routine, and what's claimed of short steps |
 | lesson, app | Stepping, and what the user is looking at |
+| budget | Giving up on a key that takes too much time or memory |
 | notation, narration, clash_narration | Types and steps in words |
 | view, editor_view, lesson_view, outline_view, panes | The screen and its keys |
 | samples.tests, exercises.tests, textbook.tests | Random programs, list recursions with slips, and the model that they're checked against |

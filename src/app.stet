@@ -1,6 +1,6 @@
 // The program's state, and what the user can do to it. This module knows nothing about the screen.
-import tasks
 import extra/tui
+import ./budget
 import ./demands { DemandId }
 import ./examples { Example }
 import ./folds { Change, Folds }
@@ -84,10 +84,6 @@ pub type Move =
 // Why a move didn't get where it was going. One that's refused leaves the lesson as it was.
 pub type Shortfall = paused | refused
 
-// With each line, a program can double its types, its chains or the time to solve it, and no key is
-// read during a move. A program of 2,000 plain lines needs less than a tenth of these.
-const move_limits = tasks.Limits { cpu: :total(5s), memory: 512 << 20 }
-
 pub type Viewer {
   pub readonly lesson: Lesson,
   pub readonly folds: Folds,
@@ -100,11 +96,7 @@ pub type Viewer {
 }
 
 pub fn Viewer.move(edit self, move: Move) {
-  (@lesson, @folds) = tasks.isolated(
-    limits: move_limits,
-    () => moved(@lesson, @folds, @pace, move),
-  ) catch stop {
-    if stop.reason is :panic { panic("a bug stopped a move") }
+  (@lesson, @folds) = budget.attempt(() => moved(@lesson, @folds, @pace, move)) else {
     @shortfall = :refused
     return
   }

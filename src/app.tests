@@ -1,4 +1,5 @@
 import sim
+import tasks
 
 test "a bug in a move isn't taken for a refusal" {
   sim.allow_panics(2)

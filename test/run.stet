@@ -94,7 +94,20 @@ fn printed_after<E>(use: fn(net.Conn, edit tui.Pane) fails E) -> Text {
   while tasks.limit_waits(10s, () => terminal.next()) is some(more) { output.extend(more) }
   if not exec.wait_for_end(child) is :exited(0) { panic("it didn't end cleanly") }
   (_, printed) = output.cut_bytes("\x1b[?1049l")
-  (printed else panic("it didn't leave its screen")).utf8_lossy().replace("\r\n", "\n")
+  without_profiling_note((printed else panic("it didn't leave its screen")).utf8_lossy())
+}
+
+// Scripts get a development build, which names its longest pause if that was over 100 ms, as when
+// it copies a huge lesson. No other build does.
+fn without_profiling_note(printed: Str) -> Text {
+  var kept = "", is_in_note = false
+  for line in printed.lines() {
+    is_trace = line.starts_with("  ") or line == "in a task whose parent is at"
+    is_in_note = line.starts_with("A task held its core for ") or is_in_note and is_trace
+    if not is_in_note { kept.add("{line}\n") }
+  }
+
+  kept
 }
 
 fn check_refused_clash() {
@@ -172,7 +185,7 @@ fn check_bug_is_reported() {
 fn main() {
   // The first program that was cleared comes first, with nothing about the refusals above it.
   printed = printed_after((terminal, edit screen) => check_lessons(terminal, edit screen))
-  if not printed.starts_with("1 \n# ----\nlet id x = x in\n")
+  if not printed.starts_with("1 \n# ----\nlet f x = x + 1 in\n")
       or not printed.ends_with(" m in 1\n") {
     panic("it printed more or less than the programs")
   }
