@@ -1,7 +1,7 @@
 # Notes
 
 ## Open questions about the spec
-- Should short steps skip a folded definition's last stop when it says "Working it out also made"? In `fun n -> let m = n + 1 in m`, the step that says how general `m` is counts as routine. But with `m` folded, no other stop tells that `n` became Int, and rule 9 says that one must. So it stays a stop, just when it has that sentence.
+None.
 
 ## Rules that must always hold
 1. A type never contains itself.

@@ -39,7 +39,7 @@ In a lesson, `s` turns short steps on or off, without moving. They start off in 
 - one that gives its type to a number, a truth value, a text, a use of a parameter or a use of a built-in function
 - one that only finds that an equation is already true, or that the shapes match
 - the one for a whole `let … in …`
-- the one that says how general a definition is, if it has no parameters before its `=` and no unknown left in its type. It's still a stop if the definition is folded and settled something around it, since no other stop would tell of that.
+- the one that says how general a definition is, if it has no parameters before its `=` and no unknown left in its type. It's still a stop just when the definition is folded and the step says "Working it out also made", since no other stop would tell what it settled.
 
 Every step keeps its number, and both lists keep their rows. Enter on a link goes to that link's step, even if it's routine.
 
@@ -128,6 +128,8 @@ The programs are random ones, and fourteen list recursions with a student's slip
 - Going back finds each step as it was. With the same folds, and short steps the same way, it's drawn just as it was the first time, whichever keys lead there.
 - After random folds and moves, with short steps on and off, the step, the folds, the rows of both lists and the announced names agree with a slow model. Folding changes no stop's lights, and short steps change nothing below the top line.
 - Deep programs are read the same with all their parentheses as with the fewest.
+- A program is the same whether its line breaks are ordinary ones or a word processor's, and no pasted character up to U+FFFF starts a row without starting a line.
+- Ctrl-R brings a mistake into view, and each blank or invisible character that's refused is named by its code.
 - The captions and the screen, including random keys in the editor and the lesson, in windows of random sizes.
 - A key that would take too much time or memory is refused, the lesson goes on, and nothing about it is printed on quitting.
 
