@@ -5,7 +5,7 @@ A full-screen terminal program for showing how a compiler works out types that n
     stet build
     tmp/main
 
-It's laid out for a terminal of 80 by 24 or larger. A caption that's taller than the window may be cut short, and a larger window shows the rest.
+It's laid out for a terminal of 80 by 24 or larger. A caption that needs more than a third of the window may be cut short, and a larger window shows the rest. One that says "Working it out also made" may take the lists' room first, and is only cut short if the window can't hold it.
 
 Type this, press Ctrl-R, and then step with → or skip ahead with End:
 
@@ -21,6 +21,8 @@ It ends in a clash, with a chain for each side:
     │ ● x : Int                          + ││                                      │
 
 If several pieces demand the same thing, the source can't tell which was the slip, so a clash may name a correct line. The chains show the other suspects.
+
+A clash whose chains are too much to work out is refused, and never shown. That happens in `let id x = x in not (id id … id 1)` with 18 uses of `id` inside the parentheses, though not with 17.
 
 ## One definition at a time
 In a lesson, `d` shows an outline, with each definition's type once that's worked out:
@@ -49,6 +51,7 @@ Every step keeps its number, and both lists keep their rows. Enter on a link goe
 | Editor | Ctrl-R | Starts working out the types, or puts the cursor at the mistake |
 | | Ctrl-O, Ctrl-N | Loads one of nine examples, or clears the program |
 | | Ctrl-Z | Undoes a change, including those two |
+| | Ctrl-Alt-_ | Redoes a change that was undone |
 | | Ctrl-Q | Quits |
 | Lesson | →, Space, Page Down | Takes the next step that isn't hidden or passed over |
 | | ←, Backspace, Page Up | Goes back to the last one |
@@ -76,6 +79,8 @@ Your program is printed when you quit, so you can paste it in next time. Before 
 | Using them | `f a b`, `if … then … else …`, `# a comment` |
 | Operators, loosest first | `\|\|`, then `&&`, then `==` `<` `>`, then `::` `++`, then `+` `-`, then `*` |
 | Built in | `fst`, `snd`, `head`, `tail`, `empty`, `not` |
+
+`::` and `++` group to the right, together, so `"a" ++ "b" :: []` means `"a" ++ ("b" :: [])`. The other operators group to the left.
 
 Types are written `Int`, `Bool`, `Text`, `[Int]`, `(Int, Bool)` and `Int -> Bool`, and an unknown is `?3`. In a chain, `_` is a piece of a type that the chain isn't about. Programs are only typed, and never run.
 
