@@ -1,7 +1,7 @@
 import random
 import ./samples
 import ./screens {
-  Screen, caption_text, end, lines_in_view, listed_rows, pasted, run, soft_breaks, undo, up,
+  Screen, caption_text, end, enter, lines_in_view, listed_rows, pasted, run, soft_breaks, undo, up,
 }
 
 // Pastes a program in which each ⏎ is one of the soft line breaks, and tries each of those in turn.
@@ -53,7 +53,7 @@ test "no pasted character starts a row without starting a line" {
 // A line break, as it arrives in a paste and as it arrives as a key. Vertical tab and form feed
 // can't be typed, since they're Ctrl-K and Ctrl-L.
 const pasted_breaks = soft_breaks[..] + ["\r\n"]
-const typed_breaks = soft_breaks[2..] + ["\r"]
+const typed_breaks = soft_breaks[2..] + [enter]
 
 test "a program is the same however its line breaks arrive" (seed: u64) {
   var rng = random.new(seed)
@@ -87,7 +87,7 @@ test "two line breaks of any kinds stay two" {
 
 test "Enter adds a line after a paste, however that ended" {
   var screen = Screen.new("")
-  _ = screen.press("{pasted("# note{each("\r", "\n", "\r\n", "\x0b")}")}\r1")
+  _ = screen.press("{pasted("# note{each("\r", "\n", "\r\n", "\x0b")}")}{enter}1")
   expect screen.app.editor.text() == "# note\n\n1"
 }
 

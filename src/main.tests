@@ -3,7 +3,9 @@ import sockets { FakeSignals }
 import system { FakeEnv, FakeLog, FakeStdin, FakeStdout }
 import unix { FakeTerminal }
 import ./examples { Example }
-import ./screens { Screen, clear, down, end, open, pasted, run, soft_breaks, undo }
+import ./screens {
+  Screen, backspace, clear, down, end, enter, interrupt, open, pasted, quit, run, soft_breaks, undo,
+}
 
 with Env = FakeEnv.new(),
   Log = FakeLog.new(),
@@ -16,14 +18,14 @@ test "Ctrl-Q quits, and the terminal is put back" {
   // If the key were lost, the program would rightly keep running.
   run_as_written()
   Stdin.after(1s, "+")
-  Stdin.after(2s, "\x11")
+  Stdin.after(2s, quit)
   expect main() == 0 and Terminal.mode is :normal
   expect Stdout.out.contains("Program")
 }
 
 test "Ctrl-C isn't a success" {
   run_as_written()
-  Stdin.after(1s, "\x03")
+  Stdin.after(1s, interrupt)
   expect main() == 130
 }
 
@@ -41,8 +43,8 @@ test "it says so if there's no terminal" {
 
 test "the program is printed after either way of quitting" {
   run_as_written()
-  Stdin.after(1s, "1 +\r2\x12")
-  Stdin.after(2s, each("q", "\x03"))
+  Stdin.after(1s, "1 +{enter}2{run}")
+  Stdin.after(2s, each("q", interrupt))
   _ = main()
   expect Stdout.out.ends_with("1 +\n2\n")
 }
@@ -62,12 +64,11 @@ test "a soft line break is printed as an ordinary one" {
     == "let inc x = x + 1 in\ninc # the wrong argument\n  true\n"
 }
 
-const quit = "\x11"
-const first_example = "{open}\r"
-const second_example = "{open}{down}\r"
+const first_example = "{open}{enter}"
+const second_example = "{open}{down}{enter}"
 
 test "the programs that were replaced are printed first, oldest first" {
-  expect printed_after("1 + 2{clear}not true{first_example}{run}{each("q", "\x03", quit)}")
+  expect printed_after("1 + 2{clear}not true{first_example}{run}{each("q", interrupt, quit)}")
     == "1 + 2\n# ----\nnot true\n# ----\nlet id x = x in\n(id 1, id true)\n"
 }
 
@@ -82,7 +83,7 @@ test "only her own programs are kept, and each is printed once" {
     ("1 +{clear}", "1 +\n"),
     ("{first_example}{second_example}", "fun f g x -> f (g x)\n"),
     ("{second_example} 1{clear}", "fun f g x -> f (g x) 1\n"),
-    ("1{clear}2{clear}1{clear} \r{clear} ", "2\n# ----\n1\n"),
+    ("1{clear}2{clear}1{clear} {enter}{clear} ", "2\n# ----\n1\n"),
     (" {clear}{first_example}{clear}", ""),
   )
   expect printed_after("{typed}{quit}") == printed
@@ -97,11 +98,11 @@ fn keys_for(action: Action) -> Text {
     :one => "1"
     :space => " "
     :paste(example) => pasted(example.program)
-    :erase => "\x7f"
+    :erase => backspace
     :take_back => undo
     :teach => "{run}e"
     :start_anew => clear
-    :load(example) => "{open}{down.repeat(Int(example))}\r"
+    :load(example) => "{open}{down.repeat(Int(example))}{enter}"
   }
 }
 

@@ -1,6 +1,6 @@
 import ./screens {
-  Screen, caption_text, down, end, escape, home, left, listed_rows, lit_source, numbers, right, run,
-  step_after, stops, up,
+  Screen, caption_text, down, end, enter, escape, home, left, listed_rows, lit_source, numbers,
+  right, run, step_after, stops, tab, up,
 }
 
 const nested = """
@@ -40,7 +40,7 @@ test "picking a row lights its definition until the next move" {
 test "d or Esc puts the outline away, and the picked part or link is as it was" {
   var screen = Screen.at_step(each(nested, "let inc x = x + 1 in inc true"), 0)
   before = screen.press("{end}{up}{down}")
-  outlined = screen.press("d{down}\t")
+  outlined = screen.press("d{down}{tab}")
   expect listed_rows(outlined)[0].contains("line 1")
   expect caption_text(outlined) == caption_text(before)
   expect screen.press(each("d", escape)).runs() == before.runs()
@@ -52,7 +52,7 @@ test "an outline with no definitions says so, and its keys do nothing" {
   var screen = Screen.at_step("fun x -> x", 2)
   frame = screen.press("d")
   expect listed_rows(frame) == ["There are no definitions."]
-  expect screen.press(each(up, down, "f", "o", "a", "\r")).runs() == frame.runs()
+  expect screen.press(each(up, down, "f", "o", "a", enter)).runs() == frame.runs()
 }
 
 test "each row of key help fits in 80 columns" {
@@ -124,15 +124,15 @@ test "a picked part is let go when it's folded away" {
 
 test "Enter puts the outline away, and goes to where a definition begins to be solved" {
   var screen = Screen.at_step(nested, each(0, 63))
-  frame = screen.press("d{down}{down}\r")
+  frame = screen.press("d{down}{down}{enter}")
   expect screen.step() == 52 and frame.text().contains("Equations")
 }
 
 test "Enter opens the definitions around the picked one, but none inside it" {
   var screen = Screen.at_step(nested, 0)
-  expect step_after(edit screen, "d{down}o{up}f{down}\r") == 38
+  expect step_after(edit screen, "d{down}o{up}f{down}{enter}") == 38
   expect folded_rows(screen.press("d")) == [false, false, true]
-  expect step_after(edit screen, "f{down}f{up}\r") == 42
+  expect step_after(edit screen, "f{down}f{up}{enter}") == 42
   expect folded_rows(screen.press("d")) == [false, true, true]
 }
 
@@ -140,9 +140,9 @@ test "a chain leads into a folded definition, which Enter on its link opens" {
   var screen = Screen.at_step("let inc x = x + 1 in inc true", 31)
   clash = screen.press("")
   expect screen.press("{home}dfd{end}").runs() == clash.runs()
-  expect folded_rows(screen.press("{down}\rd")) == [true]
+  expect folded_rows(screen.press("{down}{enter}d")) == [true]
   expect lit_source(screen.press("d{end}{down.repeat(4)}")) == "+"
-  expect ["\r", right].map(key => step_after(edit screen, key)) == [23, 24]
+  expect [enter, right].map(key => step_after(edit screen, key)) == [23, 24]
   expect folded_rows(screen.press("d")) == [false]
 }
 
@@ -161,7 +161,7 @@ const sorting = """
 
 test "one definition of a sort is taught, with the others taken as given" {
   var screen = Screen.at_step(sorting, 0)
-  expect step_after(edit screen, "d{down}o\r") == 228
+  expect step_after(edit screen, "d{down}o{enter}") == 228
   for step in 229..=283 { expect step_after(edit screen, right) == step }
   expect caption_text(screen.press("")).starts_with("`insert` : Int -> [Int] -> [Int] ")
   for step in [320, 327, 328] { expect step_after(edit screen, right) == step }
@@ -218,7 +218,7 @@ const given = "# given\nlet bad x = x + true in\nlet one = 1 in\nbad one"
 test "a given definition starts folded, and its clash is still a stop" {
   var screen = Screen.at_step(given, 0)
   expect stops(edit screen) == numbers([(0, 1), (6, 12), (20, 27), (31, 31)])
-  expect step_after(edit screen, each("3", "d{down}\r")) == 31
+  expect step_after(edit screen, each("3", "d{down}{enter}")) == 31
   expect screen.press("").text().contains("Why Bool?")
 }
 

@@ -1,8 +1,8 @@
 import extra/tui
 import ./examples { Example }
 import ./screens {
-  Screen, caption_text, down, end, left, listed_rows, lit_source, numbers, right, run, step_after,
-  stops, up,
+  Screen, caption_text, down, end, enter, left, listed_rows, lit_source, numbers, right, run,
+  step_after, stops, tab, up,
 }
 
 fn with_short_steps(program: Str) -> Screen {
@@ -87,8 +87,8 @@ test "a clash has the same chains, and Enter goes to a link's step even if that'
   var screen = Screen.at_step(clashing, 31)
   clash = screen.press("")
   expect screen.press("s3{right.repeat(5)}").runs()[1..] == clash.runs()[1..]
-  expect lit_source(screen.press("\t\t{down}")) == "true"
-  expect says_short_steps(screen.press("\r")) and screen.step() == 29
+  expect lit_source(screen.press("{tab}{tab}{down}")) == "true"
+  expect says_short_steps(screen.press(enter)) and screen.step() == 29
   expect step_after(edit screen, left) == 28
 }
 
@@ -109,7 +109,7 @@ test "s changes only the top line, with a part, a link or a definition picked" {
 
 test "Enter in the outline goes to the first stop that's left" {
   var screen = with_short_steps(Example.given.program)
-  expect step_after(edit screen, "d{down}\r") == 231
+  expect step_after(edit screen, "d{down}{enter}") == 231
   for step in numbers([
     (232, 232),
     (235, 236),

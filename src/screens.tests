@@ -11,11 +11,25 @@ pub const right = "\x1b[C"
 pub const left = "\x1b[D"
 pub const end = "\x1b[F"
 pub const home = "\x1b[H"
+pub const page_up = "\x1b[5~"
+pub const page_down = "\x1b[6~"
+pub const enter = "\r"
+pub const tab = "\t"
+pub const backspace = "\x7f"
+pub const delete = "\x1b[3~"
 pub const escape = "\x1b"
+
+// The control keys, by what they do here.
 pub const run = "\x12"
 pub const open = "\x0f"
 pub const clear = "\x0e"
 pub const undo = "\x1a"
+pub const redo = "\x1b\x1f"
+pub const quit = "\x11"
+pub const interrupt = "\x03"
+pub const delete_word = "\x17"
+pub const delete_to_end = "\x0b"
+pub const delete_to_start = "\x15"
 
 // The line breaks that word processors write.
 pub const soft_breaks = ["\x0b", "\x0c", "\u{85}", "\u{2028}", "\u{2029}"]

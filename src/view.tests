@@ -9,14 +9,15 @@ import ./lesson { Lesson }
 import ./pace { Pace }
 import ./samples
 import ./screens {
-  Screen, caption_text, down, end, home, left, lit_source, open, right, run, undo, up,
+  Screen, backspace, caption_text, clear, delete, delete_to_end, delete_to_start, delete_word, down,
+  end, enter, escape, home, left, lit_source, open, pasted, right, run, tab, undo, up,
 }
 import ./source { Span }
 import ./syntax { PartId }
 
 test "a program of several lines can be typed and changed" {
   var screen = Screen.new("")
-  frame = screen.press("let q = 1\rq{up}{up}X")
+  frame = screen.press("let q = 1{enter}q{up}{up}X")
   expect screen.app.editor.text() == "lXet q = 1\nq"
   expect frame.text().contains("lXet q = 1") and frame.cursor is not none
   expect not screen.session.has_quit()
@@ -24,7 +25,7 @@ test "a program of several lines can be typed and changed" {
 
 test "a paste keeps its lines, and can be undone" {
   var screen = Screen.new("1")
-  _ = screen.press("\x1b[200~ +\r2\x1b[201~")
+  _ = screen.press(pasted(" +\r2"))
   expect screen.app.editor.text() == "1 +\n2"
   _ = screen.press(undo)
   expect screen.app.editor.text() == "1"
@@ -58,7 +59,7 @@ test "an operator is lit for its own result, and the rest of its expression is u
 
 test "an operator is lit at the end of a chain" {
   var screen = Screen.new("not (1 + 2)")
-  frame = screen.press("{run}{end}\t\t{down.repeat(9)}")
+  frame = screen.press("{run}{end}{tab}{tab}{down.repeat(9)}")
   expect frame.text().contains("This is where Int comes from.") and marks(frame) == "...__^__"
 }
 
@@ -103,7 +104,7 @@ test "a clash lights both culprits, and each chain can be followed back to its o
   expect frame.text().contains("Why Int -> _?") and frame.text().contains("Why Bool -> _?")
   expect List.filled_by(5, _ => lit_source(screen.press(down)))
     == ["inc", "inc| x = x + 1", "x", "+", "+"]
-  expect lit_source(screen.press("\t")) == "inc| true"
+  expect lit_source(screen.press(tab)) == "inc| true"
   expect lit_source(screen.press(down)) == "true"
   expect screen.press("{up}{up}").runs() == frame.runs()
 }
@@ -123,7 +124,7 @@ test "a type that would contain itself lights where it comes from, and what make
 
 test "Enter goes back to when a link's equation was solved" {
   var screen = Screen.new(clashing)
-  frame = screen.press("{run}{end}{down.repeat(4)}\r")
+  frame = screen.press("{run}{end}{down.repeat(4)}{enter}")
   expect lit_source(frame) == "+" and frame.text().contains("So ?2 becomes Int everywhere.")
   expect lit_source(screen.press(end)) == "+|true"
 }
@@ -144,14 +145,14 @@ test "a mistake is shown as it's typed, and keeps the lesson from starting" {
 
 test "a mistake at the end of the program can be deleted" {
   var screen = Screen.new("1 +")
-  expect screen.press("\x7f").text().contains("Ready.") and screen.app.editor.text() == "1 "
+  expect screen.press(backspace).text().contains("Ready.") and screen.app.editor.text() == "1 "
 }
 
 test "an example replaces the program, which undo brings back" {
   var screen = Screen.new("")
-  _ = screen.press("mine{open}x\x1b")
+  _ = screen.press("mine{open}x{escape}")
   expect screen.app.editor.text() == "mine" and screen.app.chosen_example is none
-  _ = screen.press("{open}{down}\r")
+  _ = screen.press("{open}{down}{enter}")
   expect screen.app.editor.text() == "fun f g x -> f (g x)"
   _ = screen.press(undo)
   expect screen.app.editor.text() == "mine"
@@ -159,7 +160,7 @@ test "an example replaces the program, which undo brings back" {
 
 test "Ctrl-N clears the program, which undo brings back" {
   var screen = Screen.new("1 +\n2")
-  expect screen.press("\x0e").text().contains("Type a program") and screen.app.editor.text() == ""
+  expect screen.press(clear).text().contains("Type a program") and screen.app.editor.text() == ""
   _ = screen.press(undo)
   expect screen.app.editor.text() == "1 +\n2"
 }
@@ -211,7 +212,7 @@ fn check_lights(program: Str) {
   expect marks(frame) == marks_of(lesson, culprits, [])
   for chain in both {
     for index, link in chain.links {
-      frame = screen.press(if index == 0 { "\t" } else { down })
+      frame = screen.press(if index == 0 { tab } else { down })
       if link.demand is some(id) {
         expect marks(frame) == marks_for(lesson, id, link.place.part)
       }
@@ -229,7 +230,7 @@ test "the same is lit in list recursions that have slips" {
   check_lights(exercises.with_slips(edit rng).natural_source())
 }
 
-const lesson_keys = [right, right, left, up, down, down, end, "\x1b[H", "1", "2", "3", "\t", "\r"]
+const lesson_keys = [right, right, left, up, down, down, end, home, "1", "2", "3", tab, enter]
 
 type Extent = Int where 0 <= it <= 100
 
@@ -347,22 +348,22 @@ const editor_keys = [
   "(",
   "é",
   "1 +",
-  "\r",
-  "\t",
-  "\x7f",
-  "\x1b[3~",
-  "\x17",
-  "\x0b",
-  "\x15",
-  "\x0e",
+  enter,
+  tab,
+  backspace,
+  delete,
+  delete_word,
+  delete_to_end,
+  delete_to_start,
+  clear,
   up,
   down,
   left,
   right,
   end,
   undo,
-  "{open}{down}\r",
-  "\x1b[200~[1,\r2]\x1b[201~",
+  "{open}{down}{enter}",
+  pasted("[1,\r2]"),
   "{run}{end}e",
 ]
 
