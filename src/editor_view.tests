@@ -1,7 +1,8 @@
 import random
 import ./samples
 import ./screens {
-  Screen, caption_text, end, enter, lines_in_view, listed_rows, pasted, run, soft_breaks, undo, up,
+  Screen, caption_text, end, enter, lines_in_view, listed_rows, pasted, redo, run, soft_breaks,
+  undo, up,
 }
 
 // Pastes a program in which each ⏎ is one of the soft line breaks, and tries each of those in turn.
@@ -140,4 +141,18 @@ test "Ctrl-R leaves the cursor in a blank program, where no mistake is shown" {
   var screen = Screen.new("\n\n ")
   _ = screen.press(run)
   expect screen.app.editor.after_cursor == "" and screen.app.viewer is none
+}
+
+test "Ctrl-Alt-_ redoes what was undone" {
+  var screen = Screen.new("")
+  _ = screen.press("{pasted("1 + 2")}{undo}")
+  expect screen.app.editor.text() == ""
+  _ = screen.press(redo)
+  expect screen.app.editor.text() == "1 + 2"
+}
+
+test "the summary of the language needs a window of 18 rows" {
+  (rows, is_shown) = each((18, true), (17, false))
+  var screen = Screen.new("", (80, rows))
+  expect screen.press("").text().contains("The language") == is_shown
 }

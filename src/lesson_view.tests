@@ -2,7 +2,10 @@ import random
 import ./examples { Example }
 import ./exercises
 import ./samples
-import ./screens { Screen, down, end, lines_in_view, right, run, up }
+import ./screens {
+  Screen, backspace, caption_rows, down, end, lines_in_view, page_down, page_up, right, run,
+  step_after, up,
+}
 
 test "the program's box shows all of a definition that fits" {
   var screen = Screen.new(Example.given.program)
@@ -79,4 +82,56 @@ test "of the lit lines, those nearest to where a piece starts are shown first" (
 
 fn gap(line: Int, starts: [Int]) -> Int {
   starts.map(start => (line - start).abs()).min() else panic("a lit line is in a piece")
+}
+
+test "a clicker's keys, Space and Backspace step too" {
+  var screen = Screen.at_step("not true", 0)
+  pressed = [page_down, page_down, " ", page_up, backspace, backspace, backspace]
+  expect pressed.map(key => step_after(edit screen, key)) == [1, 2, 3, 2, 1, 0, 0]
+}
+
+test "`::` and `++` group to the right together, and `==` groups to the left" {
+  (program, said) = each(
+    ("\"a\" ++ \"b\" :: []", "Step 21: a clash"),
+    ("\"a\" ++ \"b\" :: []", "[_] is demanded by `::` on line 1."),
+    ("\"a\" ++ \"b\" :: []", "Text is demanded by `++` on line 1."),
+    ("(\"a\" ++ \"b\") :: []", "The program's type is [Text] "),
+    ("1 == 2 == true", "The program's type is Bool "),
+    ("true == 1 == 2", "Step 15: a clash"),
+  )
+  var screen = Screen.new(program)
+  expect screen.press("{run}{end}").text().contains(said)
+}
+
+test "a caption is cut short at a third of the window" {
+  (rows, height, ending) = each((24, 8, "…"), (27, 9, "everywhere."))
+  var screen = Screen.new("let dup x = (x, x) in dup (dup (dup (dup (dup true))))", (80, rows))
+  shown = caption_rows(screen.press("{run}{right.repeat(65)}"))
+  expect screen.step() == 65 and shown.size == height and shown[height - 1].ends_with(ending)
+}
+
+// The rows of the list of equations, with their spacing.
+fn equations_in(frame: tui.Frame) -> List<Text> {
+  frame.text()
+    .lines()
+    .filter_map(line => {
+      (before, some(_)) = line.cut_text("││") else return none
+      some(Text(before.trim_prefix("│ ").trim_end()))
+    })
+    .filter(row => row != "")
+}
+
+test "an equation's smaller ones are listed below it, and take its mark in turn" {
+  var screen = Screen.at_step("not true", 9)
+  expect equations_in(screen.press("")) == [
+    "✓  1  ?1 = Bool -> Bool",
+    "✓  2  ?2 = Bool",
+    "▶  3  ?1 = ?2 -> ?3",
+    "      └ Bool = ?2",
+    "      └ Bool = ?3",
+  ]
+  expect equations_in(screen.press(right))[2..]
+    == ["   3  ?1 = ?2 -> ?3", "▶     └ Bool = ?2", "      └ Bool = ?3"]
+  expect equations_in(screen.press(right))[2..]
+    == ["   3  ?1 = ?2 -> ?3", "✓     └ Bool = ?2", "▶     └ Bool = ?3"]
 }

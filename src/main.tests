@@ -4,7 +4,8 @@ import system { FakeEnv, FakeLog, FakeStdin, FakeStdout }
 import unix { FakeTerminal }
 import ./examples { Example }
 import ./screens {
-  Screen, backspace, clear, down, end, enter, interrupt, open, pasted, quit, run, soft_breaks, undo,
+  Screen, backspace, clear, down, end, enter, interrupt, open, pasted, quit, run, soft_breaks, tab,
+  undo,
 }
 
 with Env = FakeEnv.new(),
@@ -62,6 +63,10 @@ test "a soft line break is printed as an ordinary one" {
   program = "let inc x = x + 1 in\ninc # the wrong argument{soft_breaks[each(0..5)]}  true"
   expect printed_after("{pasted(program)}{run}{end}q")
     == "let inc x = x + 1 in\ninc # the wrong argument\n  true\n"
+}
+
+test "Ctrl-Q quits from the menu of examples too, and a tab is printed as two spaces" {
+  expect printed_after("1{tab}+{pasted("\t2")}{open}{quit}") == "1  +  2\n"
 }
 
 const first_example = "{open}{enter}"

@@ -92,7 +92,9 @@ pub fn lines_in_view(frame: tui.Frame) -> List<Int> {
 // The rows of the boxes below the program, with single spaces, and a bar between two boxes.
 pub fn listed_rows(frame: tui.Frame) -> List<Text> { box_rows(frame, 1) }
 
-pub fn caption_text(frame: tui.Frame) -> Text { box_rows(frame, 2).join(" ") }
+pub fn caption_rows(frame: tui.Frame) -> List<Text> { box_rows(frame, 2) }
+
+pub fn caption_text(frame: tui.Frame) -> Text { caption_rows(frame).join(" ") }
 
 fn box_rows(frame: tui.Frame, index: Size) -> List<Text> {
   var rows = List<Text>(), boxes_above = 0
