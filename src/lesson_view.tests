@@ -3,8 +3,8 @@ import ./examples { Example }
 import ./exercises
 import ./samples
 import ./screens {
-  Screen, backspace, caption_rows, down, end, lines_in_view, page_down, page_up, right, run,
-  step_after, up,
+  Screen, backspace, caption_rows, down, end, equations_in, lines_in_view, marked_rows, page_down,
+  page_up, right, run, step_after, up,
 }
 
 test "the program's box shows all of a definition that fits" {
@@ -36,13 +36,6 @@ fn spread_out(edit rng: random.Rng, gaps: [Text]) -> Text {
 fn wandering_keys(edit rng: random.Rng) -> List<Text> {
   choices: List<Text> = [right.repeat(3), up, down, down, "\t", "d", "2", "3", end]
   List.filled_by(25, _ => samples.pick(edit rng, choices))
-}
-
-// For each row of the program's box, whether any of it is lit or underlined.
-fn marked_rows(frame: tui.Frame) -> List<Bool> {
-  rows = frame.runs()[2..]
-  count = rows.find_where(row => row.any(each => each.text.contains("╰"))) else panic("no box")
-  rows[..count].map(row => row.any(each => each.style.reverse or each.style.underline))
 }
 
 test "the box shows as much of the lit source as it has rows for, even if lines wrap" (seed: u64) {
@@ -108,17 +101,6 @@ test "a caption is cut short at a third of the window" {
   var screen = Screen.new("let dup x = (x, x) in dup (dup (dup (dup (dup true))))", (80, rows))
   shown = caption_rows(screen.press("{run}{right.repeat(65)}"))
   expect screen.step() == 65 and shown.size == height and shown[height - 1].ends_with(ending)
-}
-
-// The rows of the list of equations, with their spacing.
-fn equations_in(frame: tui.Frame) -> List<Text> {
-  frame.text()
-    .lines()
-    .filter_map(line => {
-      (before, some(_)) = line.cut_text("││") else return none
-      some(Text(before.trim_prefix("│ ").trim_end()))
-    })
-    .filter(row => row != "")
 }
 
 test "an equation's smaller ones are listed below it, and take its mark in turn" {

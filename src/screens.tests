@@ -84,38 +84,71 @@ pub fn numbers(ranges: [(Int, Int)]) -> List<Size> {
   ranges.flat_map(((first, last)) => List.filled_by(last - first + 1, n => Size(first + n)))
 }
 
-// The line numbers in the program's box, in a lesson.
-pub fn lines_in_view(frame: tui.Frame) -> List<Int> {
-  box_rows(frame, 0).filter_map(row => row.replace("⋮", "").cut(' ').0.to_int())
+// A lesson's boxes, from the top down. The middle may have two, side by side.
+type Band = program | middle | caption
+
+// The rows between a band's top and bottom borders.
+fn rows_in(frame: tui.Frame, band: Band) -> List<List<tui.Run>> {
+  var rows = List<List<tui.Run>>(), bands_above = 0
+  for row in frame.runs() {
+    line = text_of(row)
+    if line.starts_with("╰") { bands_above += 1 }
+    if bands_above == Int(band) and line.starts_with("│") { rows.push(row) }
+  }
+
+  rows
 }
 
-// The rows of the boxes below the program, with single spaces, and a bar between two boxes.
-pub fn listed_rows(frame: tui.Frame) -> List<Text> { box_rows(frame, 1) }
+fn text_of(row: [tui.Run]) -> Text { row.map(each => each.text).join("") }
 
-pub fn caption_rows(frame: tui.Frame) -> List<Text> { box_rows(frame, 2) }
+// A band's rows that aren't blank, with single spaces, and a bar between two boxes.
+fn words_in(frame: tui.Frame, band: Band) -> List<Text> {
+  rows_in(frame, band)
+    .map(row => text_of(row).replace("││", "|").replace("│", "").words().list().join(" "))
+    .filter(row => row is not "" | "|")
+}
 
-pub fn caption_text(frame: tui.Frame) -> Text { caption_rows(frame).join(" ") }
+// The line numbers in the program's box.
+pub fn lines_in_view(frame: tui.Frame) -> List<Int> {
+  words_in(frame, :program).filter_map(row => row.replace("⋮", "").cut(' ').0.to_int())
+}
 
-fn box_rows(frame: tui.Frame, index: Size) -> List<Text> {
-  var rows = List<Text>(), boxes_above = 0
-  for line in frame.text().lines() {
-    if line.starts_with("╰") { boxes_above += 1 }
-    if boxes_above == index and line.starts_with("│") {
-      rows.push(line.replace("││", "|").replace("│", "").words().list().join(" "))
+// The text in reverse video in the program's box, with a bar between runs.
+pub fn lit_source(frame: tui.Frame) -> Text {
+  rows_in(frame, :program)
+    .flat_map(row => row.filter(each => each.style.reverse).map(each => each.text))
+    .join("|")
+}
+
+// For each row of the program's box, whether any of it is lit or underlined.
+pub fn marked_rows(frame: tui.Frame) -> List<Bool> {
+  rows_in(frame, :program).map(row => row.any(each => each.style.reverse or each.style.underline))
+}
+
+// The program's characters without its spaces, as ^ if lit, as _ if just underlined, or else as a
+// dot.
+pub fn marks(frame: tui.Frame) -> Text {
+  var found = ""
+  for row in rows_in(frame, :program) {
+    for each in row.filter(each => not each.style.dim) {
+      mark = if each.style.reverse { "^" } else if each.style.underline { "_" } else { "." }
+      found.add(mark.repeat(each.text.replace("│", "").replace(" ", "").size))
     }
   }
 
-  rows.filter(row => row is not "" | "|")
+  found
 }
 
-// The text in reverse video inside the program's panel, with a bar between pieces.
-pub fn lit_source(frame: tui.Frame) -> Text {
-  var pieces = List<Text>()
-  for row in frame.runs()[2..] {
-    if row.any(each => each.text.contains("╰")) { break }
-    lit = row.filter(each => each.style.reverse).map(each => each.text)
-    pieces.append(lit)
-  }
+// The rows of the lists, the chains or the outline.
+pub fn listed_rows(frame: tui.Frame) -> List<Text> { words_in(frame, :middle) }
 
-  pieces.join("|")
+// The rows of the list of equations, with their spacing.
+pub fn equations_in(frame: tui.Frame) -> List<Text> {
+  rows_in(frame, :middle)
+    .map(row => Text(text_of(row).cut_text("││").0.trim_prefix("│ ").trim_end()))
+    .filter(row => row != "")
 }
+
+pub fn caption_rows(frame: tui.Frame) -> List<Text> { words_in(frame, :caption) }
+
+pub fn caption_text(frame: tui.Frame) -> Text { caption_rows(frame).join(" ") }

@@ -10,7 +10,7 @@ import ./pace { Pace }
 import ./samples
 import ./screens {
   Screen, backspace, caption_text, clear, delete, delete_to_end, delete_to_start, delete_word, down,
-  end, enter, escape, home, left, lit_source, open, pasted, right, run, tab, undo, up,
+  end, enter, escape, home, left, lit_source, marks, open, pasted, right, run, tab, undo, up,
 }
 import ./source { Span }
 import ./syntax { PartId }
@@ -29,21 +29,6 @@ test "a paste keeps its lines, and can be undone" {
   expect screen.app.editor.text() == "1 +\n2"
   _ = screen.press(undo)
   expect screen.app.editor.text() == "1"
-}
-
-// The program's characters without its spaces, as ^ if lit, as _ if just underlined, or else as a
-// dot.
-fn marks(frame: tui.Frame) -> Text {
-  var found = ""
-  for row in frame.runs()[2..] {
-    if row.any(each => each.text.contains("╰")) { break }
-    for piece in row.filter(each => not each.style.dim) {
-      mark = if piece.style.reverse { "^" } else if piece.style.underline { "_" } else { "." }
-      found.add(mark.repeat(piece.text.replace("│", "").replace(" ", "").size))
-    }
-  }
-
-  found
 }
 
 test "an operator is lit for its own result, and the rest of its expression is underlined" {
