@@ -4,7 +4,7 @@ import ./exercises
 import ./samples
 import ./screens {
   Screen, backspace, caption_rows, down, end, equations_in, lines_in_view, marked_rows, page_down,
-  page_up, right, run, step_after, up,
+  page_up, right, run, step_after, wander,
 }
 
 test "the program's box shows all of a definition that fits" {
@@ -32,19 +32,13 @@ fn spread_out(edit rng: random.Rng, gaps: [Text]) -> Text {
   sample.natural_source().words().map(word => "{word}{samples.pick(edit rng, gaps)}").join("")
 }
 
-// These reach steps, picked parts and definitions, clashes and links.
-fn wandering_keys(edit rng: random.Rng) -> List<Text> {
-  choices: List<Text> = [right.repeat(3), up, down, down, "\t", "d", "2", "3", end]
-  List.filled_by(25, _ => samples.pick(edit rng, choices))
-}
-
 test "the box shows as much of the lit source as it has rows for, even if lines wrap" (seed: u64) {
   var rng = random.new(seed)
   program = spread_out(edit rng, [" ", " ", "       ", "       ", "\n"])
   (columns, rows) = (rng.between(24, 80), rng.between(24, 36))
   var screen = Screen.new(program, (columns, rows))
   var tall = Screen.new(program, (columns, 24 + 4 * program.words().count()))
-  for typed in [Text(run)] + wandering_keys(edit rng) {
+  for typed in [Text(run)] + wander(edit rng, 56) {
     (shown, all) = (marked_rows(screen.press(typed)), marked_rows(tall.press(typed)))
     expect shown.size == min(all.size, rows / 4)
     expect shown.count(is_marked => is_marked) == min(all.count(is_marked => is_marked), shown.size)
@@ -55,9 +49,9 @@ test "of the lit lines, those nearest to where a piece starts are shown first" (
   var rng = random.new(seed)
   program = spread_out(edit rng, [" ", "\n", "\n", "\n\n"])
   var screen = Screen.new(program, (200, 24))
-  for typed in [Text(run)] + wandering_keys(edit rng) {
+  for typed in [Text(run)] + wander(edit rng, 56) {
     shown = lines_in_view(screen.press(typed))
-    viewer = screen.app.viewer else panic("there's no lesson")
+    viewer = screen.viewer()
     caption = with_pick_lit(viewer, caption_of(viewer))
     var pieces = caption.lights.map(light => light.span)
     if caption.subject is some(subject) { pieces.push(subject) }

@@ -1,3 +1,4 @@
+import ./examples { Example }
 import ./screens {
   Screen, caption_text, down, end, enter, escape, home, left, listed_rows, lit_source, numbers,
   right, run, step_after, stops, tab, up,
@@ -146,31 +147,18 @@ test "a chain leads into a folded definition, which Enter on its link opens" {
   expect folded_rows(screen.press("d")) == [false]
 }
 
-const sorting = """
-  let rec map f xs =
-    if empty xs then [] else f (head xs) :: map f (tail xs) in
-  let rec insert x xs =
-    if empty xs then [x]
-    else if x < head xs then x :: xs
-    else head xs :: insert x (tail xs) in
-  let rec sort xs =
-    if empty xs then [] else insert (head xs) (sort (tail xs)) in
-  let double n = n * 2 in
-  sort (map double [3, 1, 2])
-  """
-
 test "one definition of a sort is taught, with the others taken as given" {
-  var screen = Screen.at_step(sorting, 0)
-  expect step_after(edit screen, "d{down}o{enter}") == 228
+  var screen = Screen.at_step(Example.given.program, 0)
+  expect step_after(edit screen, "da{down}o{enter}") == 228
   for step in 229..=283 { expect step_after(edit screen, right) == step }
   expect caption_text(screen.press("")).starts_with("`insert` : Int -> [Int] -> [Int] ")
   for step in [320, 327, 328] { expect step_after(edit screen, right) == step }
   expect step_after(edit screen, end) == 355
   expect listed_rows(screen.press("d")) == [
-    "map line 1 folded (?11 -> ?12) -> [?11] -> [?12], for any ?11 and ?12",
-    "insert line 3 open Int -> [Int] -> [Int]",
-    "sort line 7 folded [Int] -> [Int]",
-    "double line 9 folded Int -> Int",
+    "map line 2 folded (?11 -> ?12) -> [?11] -> [?12], for any ?11 and ?12",
+    "insert line 4 open Int -> [Int] -> [Int]",
+    "sort line 8 folded [Int] -> [Int]",
+    "double line 11 folded Int -> Int",
   ]
 }
 

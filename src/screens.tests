@@ -1,8 +1,10 @@
 // A helper for the tests of several modules, which types into the whole view with no terminal.
+import random
 import extra/term_ui as ui
 import extra/tui
-import ./app { App }
+import ./app { App, Viewer }
 import ./lesson { Lesson }
+import ./samples
 import ./view
 
 pub const up = "\x1b[A"
@@ -36,6 +38,37 @@ pub const soft_breaks = ["\x0b", "\x0c", "\u{85}", "\u{2028}", "\u{2029}"]
 
 pub fn pasted(text: Str) -> Text { "\x1b[200~{text}\x1b[201~" }
 
+// Between them, these reach any step, and the parts and links that can be picked in it.
+const moving_keys: List<Text> = [
+  right,
+  right,
+  right.repeat(3),
+  left,
+  up,
+  down,
+  down,
+  end,
+  home,
+  "1",
+  "2",
+  "3",
+  tab,
+  enter,
+]
+
+// These show the outline, change the folds, and turn short steps on or off.
+const folding_keys: List<Text> = ["d", "d", "f", "f", "o", "a", "dfd", "dod", "s"]
+
+// Random keys to press in a lesson, none of which leaves it.
+pub fn wander(edit rng: random.Rng, count: Size, may_fold: Bool = true) -> List<Text> {
+  List.filled_by(count, _ => {
+    samples.pick(edit rng, if may_fold and rng.chance(0.3) { folding_keys } else { moving_keys })
+  })
+}
+
+// A window's width, or twice its height.
+pub type Extent = Int where 0 <= it <= 100
+
 pub data Screen { app: App, session: ui.Session }
 
 pub fn Screen.new(program: Str, size: (Int, Int) = (80, 24)) -> Screen {
@@ -55,10 +88,9 @@ pub fn Screen.press(edit self, keys: Str) -> tui.Frame {
   @session.render((edit provider) => with ui.View = edit provider { view.show(edit @app) })
 }
 
-pub fn Screen.lesson(self) -> Lesson {
-  viewer = @app.viewer else panic("there's no lesson")
-  viewer.lesson
-}
+pub fn Screen.viewer(self) -> read Viewer { @app.viewer else panic("there's no lesson") }
+
+pub fn Screen.lesson(self) -> Lesson { @viewer().lesson }
 
 pub fn Screen.step(self) -> Size { @lesson().steps_taken }
 
@@ -73,6 +105,16 @@ pub fn stops(edit screen: Screen) -> List<Size> {
 
   for step in reverse steps[..steps.size - 1] { expect step_after(edit screen, left) == step }
   steps
+}
+
+// Presses the keys, and then → until the lesson is over. Returns how each stop was drawn.
+pub fn frames_after(edit screen: Screen, pressed: Str) -> Map<Size, tui.Frame> {
+  var frames = Map<Size, tui.Frame>(), frame = screen.press(pressed)
+  loop {
+    frames[screen.step()] = frame
+    if screen.lesson().is_over() { return frames }
+    frame = screen.press(right)
+  }
 }
 
 pub fn step_after(edit screen: Screen, pressed: Str) -> Size {

@@ -9,8 +9,9 @@ import ./lesson { Lesson }
 import ./pace { Pace }
 import ./samples
 import ./screens {
-  Screen, backspace, caption_text, clear, delete, delete_to_end, delete_to_start, delete_word, down,
-  end, enter, escape, home, left, lit_source, marks, open, pasted, right, run, tab, undo, up,
+  Extent, Screen, backspace, caption_text, clear, delete, delete_to_end, delete_to_start,
+  delete_word, down, end, enter, escape, frames_after, home, left, lit_source, marks, open, pasted,
+  right, run, tab, undo, up, wander,
 }
 import ./source { Span }
 import ./syntax { PartId }
@@ -215,10 +216,6 @@ test "the same is lit in list recursions that have slips" {
   check_lights(exercises.with_slips(edit rng).natural_source())
 }
 
-const lesson_keys = [right, right, left, up, down, down, end, home, "1", "2", "3", tab, enter]
-
-type Extent = Int where 0 <= it <= 100
-
 test "no keys stop a lesson or change its program, on a screen of any size" (
   seed: u64,
   columns: Extent,
@@ -228,7 +225,7 @@ test "no keys stop a lesson or change its program, on a screen of any size" (
   program = samples.sample(edit rng).source()
   var screen = Screen.new(program, (columns, rows / 2))
   _ = screen.press(run)
-  for _ in 0..20 { _ = screen.press(lesson_keys[rng.below(lesson_keys.size)]) }
+  for typed in wander(edit rng, 22, may_fold: false) { _ = screen.press(typed) }
   expect screen.app.viewer is not none
   _ = screen.press("e")
   expect screen.app.viewer is none and screen.app.editor.text() == program
@@ -238,19 +235,15 @@ test "no keys stop a lesson or change its program, on a screen of any size" (
 // first time, however it's reached, and so does a part or a link that's picked in it.
 fn check_going_back(edit rng: random.Rng, program: Str) {
   var screen = Screen.new(program, (rng.between(40, 100), rng.between(16, 40)))
-  var frames: List<tui.Frame> = [screen.press(run)]
-  while not screen.lesson().is_over() { frames.push(screen.press(right)) }
-  for frame in reverse frames[..frames.size - 1] {
-    expect screen.press(left).runs() == frame.runs()
-  }
+  frames = frames_after(edit screen, run)
+  for step in reverse 0..screen.step() { expect screen.press(left).runs() == frames[step].runs() }
 
   var first_seen = Map<(Size, Focus), tui.Frame>()
   for step, frame in frames { first_seen[(step, :step)] = frame }
-  for _ in 0..40 {
-    frame = screen.press(lesson_keys[rng.below(lesson_keys.size)])
-    viewer = screen.app.viewer else panic("there's no lesson")
-    expect first_seen.get_or_insert((viewer.lesson.steps_taken, viewer.focus), frame).runs()
-      == frame.runs()
+  for typed in wander(edit rng, 44, may_fold: false) {
+    frame = screen.press(typed)
+    state = (screen.step(), screen.viewer().focus)
+    expect first_seen.get_or_insert(state, frame).runs() == frame.runs()
   }
 
   expect screen.press("e{run}").runs() == frames[0].runs()
@@ -266,8 +259,6 @@ test "going back draws the same in list recursions that have slips" {
   check_going_back(edit rng, exercises.with_slips(edit rng).natural_source())
 }
 
-const folding_keys = ["d", "d", "f", "f", "o", "a", "dfd", "dod", "s"]
-
 test "with the same folds a step looks the same however it's reached, on a screen of any size" (
   seed: u64,
   columns: Extent,
@@ -278,10 +269,9 @@ test "with the same folds a step looks the same however it's reached, on a scree
   var screen = Screen.new(program, if rng.chance(0.5) { (80, 24) } else { (columns, rows / 2) })
   var first_seen = Map<(Size, List<Bool>, Pace, Focus, Pick?), tui.Frame>()
   _ = screen.press(run)
-  for _ in 0..60 {
-    keys = if rng.chance(0.3) { folding_keys[..] } else { lesson_keys[..] }
-    frame = screen.press(keys[rng.below(keys.size)])
-    viewer = screen.app.viewer else panic("there's no lesson")
+  for typed in wander(edit rng, 65) {
+    frame = screen.press(typed)
+    viewer = screen.viewer()
     folded = viewer.folds.entries.map(entry => entry.is_folded)
     state = (screen.step(), folded, viewer.pace, viewer.focus, viewer.pick)
     expect first_seen.get_or_insert(state, frame).runs() == frame.runs()
@@ -294,8 +284,7 @@ test "with the same folds a step looks the same however it's reached, on a scree
 test "folding changes no stop's lights, and only adds to its caption" (seed: u64) {
   var rng = random.new(seed)
   var screen = Screen.new(samples.sample(edit rng).natural_source(), (100, 60))
-  var frames: List<tui.Frame> = [screen.press(run)]
-  while not screen.lesson().is_over() { frames.push(screen.press(right)) }
+  frames = frames_after(edit screen, run)
 
   _ = screen.press(
     "{home}d{down.repeat(rng.below(3))}f{down.repeat(rng.between(1, 3))}{samples.pick(edit rng, ["", "f"])}d"
@@ -315,11 +304,7 @@ test "short steps change nothing below the top line at any stop, with or without
   var rng = random.new(seed)
   var screen = Screen.new(samples.sample(edit rng).natural_source())
   folding = samples.pick(edit rng, ["", "dfd", "d{down}fd", "d{down}od"])
-  var frames = Map.of_pairs([(Size(0), screen.press("{run}{folding}"))])
-  while not screen.lesson().is_over() {
-    frame = screen.press(right)
-    frames[screen.step()] = frame
-  }
+  frames = frames_after(edit screen, "{run}{folding}")
 
   _ = screen.press("{home}s")
   while not screen.lesson().is_over() {
