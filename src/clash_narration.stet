@@ -97,11 +97,11 @@ pub fn of_link(lesson: Lesson, side: Side, chain: Chain, index: Size) -> Caption
     none => "This is where {conclusion(chain)} comes from."
   }
 
+  subject = lesson.program.parts[link.place.part].span
   Caption {
     headline,
     detail: "{because}\n{next}",
-    lights: [Light { span: source_of(lesson, link), role: :side(side) }],
-    subject: lesson.program.parts[link.place.part].span,
+    lights: [Light { span: source_of(lesson, link), role: :side(side), subject }],
   }
 }
 

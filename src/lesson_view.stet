@@ -43,7 +43,7 @@ pub fn show(edit viewer: Viewer) {
     caption = caption_of(viewer)
     header(viewer)
     source_rows =
-      panes.source(lesson.program.source, with_pick_lit(viewer, caption), columns, max(1, rows / 4))
+      panes.source(lesson.program.source, lights_of(viewer, caption), columns, max(1, rows / 4))
     if viewer.pick is not none {
       outline_view.show(viewer, columns)
     } else if lesson.chains is some(both) {
@@ -98,10 +98,9 @@ fn caption_of(viewer: Viewer) -> Caption {
 }
 
 // A definition that was just picked in the outline is lit in place of the caption's own source.
-fn with_pick_lit(viewer: Viewer, take caption: Caption) -> Caption {
-  some(Pick { row, is_lit: true }) = viewer.pick else return caption
-  span = viewer.folds.entries[row].span_in(viewer.lesson.program)
-  Caption { ..caption, lights: [Light { span }], subject: none }
+fn lights_of(viewer: Viewer, caption: Caption) -> List<Light> {
+  some(Pick { row, is_lit: true }) = viewer.pick else return caption.lights
+  [Light { span: viewer.folds.entries[row].span_in(viewer.lesson.program) }]
 }
 
 fn handle_keys(edit viewer: Viewer) {

@@ -52,10 +52,8 @@ test "of the lit lines, those nearest to where a piece starts are shown first" (
   for typed in [Text(run)] + wander(edit rng, 56) {
     shown = lines_in_view(screen.press(typed))
     viewer = screen.viewer()
-    caption = with_pick_lit(viewer, caption_of(viewer))
-    var pieces = caption.lights.map(light => light.span)
-    if caption.subject is some(subject) { pieces.push(subject) }
-
+    lights = lights_of(viewer, caption_of(viewer))
+    pieces = lights.map(light => light.span) + lights.filter_map(light => light.subject)
     starts = pieces.map(piece => piece.line_in(program))
     lit = pieces.flat_map(piece => {
       List.filled_by(piece.text_in(program).count("\n") + 1, n => piece.line_in(program) + n)

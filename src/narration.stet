@@ -11,17 +11,11 @@ import ./types { TypeId }
 // Lit source is the cause of a step, or is behind one side of a clash.
 pub type Role = cause | side(Side)
 
-pub data Light { span: Span, role: Role = :cause }
+// `subject` is the part whose type the lit source makes a demand of.
+pub data Light { span: Span, role: Role = :cause, subject: Span? = none }
 
-// `subject` is the part whose type the first light makes a demand of. A caption that `may_grow`
-// takes the lists' room before it's cut short.
-pub data Caption {
-  headline: Text,
-  detail: Text,
-  lights: List<Light> = [],
-  subject: Span? = none,
-  may_grow: Bool = false,
-}
+// A caption that `may_grow` takes the lists' room before it's cut short.
+pub data Caption { headline: Text, detail: Text, lights: List<Light> = [], may_grow: Bool = false }
 
 const max_quote_columns = 32
 
@@ -148,7 +142,7 @@ fn of_answer(lesson: Lesson) -> Caption {
 fn about(lesson: Lesson, id: DemandId, headline: Str, detail: Str) -> Caption {
   demand = lesson.solver.demands[id]
   subject = lesson.program.parts[demand.subject].span
-  Caption { headline, detail, lights: [Light { span: demand.source }], subject }
+  Caption { headline, detail, lights: [Light { span: demand.source, subject }] }
 }
 
 // Why the language makes this demand.

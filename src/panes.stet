@@ -1,7 +1,7 @@
 // The boxes that a lesson is drawn in.
 import extra/term_ui as ui
 import extra/tui { Run, Style, StyledRange }
-import ./narration { Caption, Role }
+import ./narration { Caption, Light, Role }
 
 pub const muted = Style { dim: true }
 pub const strong = Style { bold: true }
@@ -63,18 +63,13 @@ type SourceRow { line_number: Int?, start: Size, runs: List<Run> }
 // The program with its line numbers. If it doesn't fit, the rows of what's lit or underlined come
 // first, so that both sides of a clash are in view however far apart they are. Returns the box's
 // height.
-pub fn source(text: Str, caption: Caption, columns: Size, max_rows: Size) -> Size {
+pub fn source(text: Str, lights: [Light], columns: Size, max_rows: Size) -> Size {
   digit_count = "{text.count("\n") + 1}".size
-  all = source_rows(text, light_ranges(caption), max(1, columns - 2 * border - digit_count - 2))
-  spans = if caption.subject is some(subject) {
-    [subject] + caption.lights.map(light => light.span)
-  } else {
-    caption.lights.map(light => light.span)
-  }
-
-  pieces = spans.map(span => Piece {
-    first: all.partition_point(row => row.start <= span.start) - 1,
-    last: all.partition_point(row => row.start < span.end) - 1,
+  marks = marks_of(lights)
+  all = source_rows(text, marks, max(1, columns - 2 * border - digit_count - 2))
+  pieces = marks.map(mark => Piece {
+    first: all.partition_point(row => row.start <= mark.start) - 1,
+    last: all.partition_point(row => row.start < mark.end) - 1,
   })
 
   shown = rows_to_show(all.size, pieces, max_rows)
@@ -133,22 +128,22 @@ fn rows_to_show(count: Size, pieces: [Piece], limit: Size) -> List<Size> {
   List.filled_by(count, row => Size(row)).sorted_by(row => ranks[row]).first_items(limit).sorted()
 }
 
-// A range is drawn over any longer one, so an operator shows inside its underlined expression.
-// Reverse video and underlining still show with no colors.
-fn light_ranges(caption: Caption) -> List<StyledRange> {
-  var ranges = caption.lights.map(light => {
-    style = Style { color: color(light.role), reverse: true }
-    StyledRange { start: light.span.start, end: light.span.end, style }
-  })
-
-  if caption.subject is some(subject) and caption.lights is [first, ..] and subject != first.span {
-    is_inside = first.span.start <= subject.start and subject.end <= first.span.end
-    style = Style { color: color(first.role), reverse: is_inside, underline: true, bold: true }
-    ranges.push(StyledRange { start: subject.start, end: subject.end, style })
+// All that's lit or underlined. A mark is drawn over any longer one, so an operator shows inside
+// its underlined expression. Reverse video and underlining still show with no colors.
+fn marks_of(lights: [Light]) -> List<StyledRange> {
+  var marks = List<StyledRange>()
+  for light in lights {
+    (span, lit) = (light.span, Style { color: color(light.role), reverse: true })
+    marks.push(StyledRange { start: span.start, end: span.end, style: lit })
+    if light.subject is some(subject) and subject != span {
+      is_inside = span.start <= subject.start and subject.end <= span.end
+      style = Style { ..lit, reverse: is_inside, underline: true, bold: true }
+      marks.push(StyledRange { start: subject.start, end: subject.end, style })
+    }
   }
 
-  ranges.sort_by(range => range.start - range.end)
-  ranges
+  marks.sort_by(mark => mark.start - mark.end)
+  marks
 }
 
 pub fn caption(
