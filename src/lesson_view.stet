@@ -10,6 +10,7 @@ import ./narration { Caption, Light }
 import ./notation
 import ./outline_view
 import ./panes { muted, strong }
+import ./program_box
 import ./solver { Equation, Side }
 import ./syntax { PartId }
 
@@ -43,7 +44,7 @@ pub fn show(edit viewer: Viewer) {
     caption = caption_of(viewer)
     header(viewer)
     source_rows =
-      panes.source(lesson.program.source, lights_of(viewer, caption), columns, max(1, rows / 4))
+      program_box.show(lesson.program.source, lights_of(viewer, caption), columns, max(1, rows / 4))
     if viewer.pick is not none {
       outline_view.show(viewer, columns)
     } else if lesson.chains is some(both) {
@@ -83,7 +84,7 @@ fn step_title(viewer: Viewer) -> Text {
   }
 }
 
-fn caption_of(viewer: Viewer) -> Caption {
+pub fn caption_of(viewer: Viewer) -> Caption {
   lesson = viewer.lesson
   if lesson.chains is some(both) {
     :link(side, index) = viewer.focus else return clash_narration.of_clash(lesson, both)
@@ -98,7 +99,7 @@ fn caption_of(viewer: Viewer) -> Caption {
 }
 
 // A definition that was just picked in the outline is lit in place of the caption's own source.
-fn lights_of(viewer: Viewer, caption: Caption) -> List<Light> {
+pub fn lights_of(viewer: Viewer, caption: Caption) -> List<Light> {
   some(Pick { row, is_lit: true }) = viewer.pick else return caption.lights
   [Light { span: viewer.folds.entries[row].span_in(viewer.lesson.program) }]
 }

@@ -2,10 +2,7 @@
 import random
 import extra/tui
 import ./app { Focus, Pick }
-import ./clash_narration
-import ./demands { DemandId }
 import ./exercises
-import ./lesson { Lesson }
 import ./pace { Pace }
 import ./samples
 import ./screens {
@@ -13,8 +10,6 @@ import ./screens {
   delete_word, down, end, enter, escape, frames_after, home, left, lit_source, marks, open, pasted,
   right, run, tab, undo, up, wander,
 }
-import ./source { Span }
-import ./syntax { PartId }
 
 test "a program of several lines can be typed and changed" {
   var screen = Screen.new("")
@@ -30,23 +25,6 @@ test "a paste keeps its lines, and can be undone" {
   expect screen.app.editor.text() == "1 +\n2"
   _ = screen.press(undo)
   expect screen.app.editor.text() == "1"
-}
-
-test "an operator is lit for its own result, and the rest of its expression is underlined" {
-  var screen = Screen.new("1 + 2 + 3"), seen = List<Text>()
-  _ = screen.press(run)
-  while screen.app.viewer is some(viewer) and not viewer.lesson.is_over() {
-    frame = screen.press(right)
-    if frame.text().contains("`+` gives Int") { seen.push(marks(frame)) }
-  }
-
-  expect seen == ["_^_..", "___^_", "_^_..", "___^_"]
-}
-
-test "an operator is lit at the end of a chain" {
-  var screen = Screen.new("not (1 + 2)")
-  frame = screen.press("{run}{end}{tab}{tab}{down.repeat(9)}")
-  expect frame.text().contains("This is where Int comes from.") and marks(frame) == "...__^__"
 }
 
 test "a step lights its source, marks its equation and shows which types it changed" {
@@ -65,11 +43,6 @@ test "the parts can be browsed at any step" {
   frame = screen.press("{run}{end}{up}")
   expect lit_source(frame) == "[true]" and frame.text().contains("`[true]` : [Bool]")
   expect lit_source(screen.press(up.repeat(9))) == "1"
-}
-
-test "a long program scrolls to the source that's lit" {
-  var screen = Screen.new("# é\n".repeat(40) + "[{"1, ".repeat(200)}\t2]")
-  expect lit_source(screen.press("{run}2{left}{left}")) == "2"
 }
 
 test "the editor is as it was left, after a lesson" {
@@ -115,12 +88,6 @@ test "Enter goes back to when a link's equation was solved" {
   expect lit_source(screen.press(end)) == "+|true"
 }
 
-test "both culprits are in view, however far apart they are" {
-  var screen = Screen.new("let x = 1 in\n" + "# nothing\n".repeat(50) + "not x")
-  frame = screen.press("{run}{end}")
-  expect lit_source(frame) == "1|not" and frame.text().contains("52  not x")
-}
-
 test "a mistake is shown as it's typed, and keeps the lesson from starting" {
   var screen = Screen.new("1 +\n")
   frame = screen.press("oops{run}")
@@ -154,66 +121,6 @@ test "Ctrl-N clears the program, which undo brings back" {
 test "End pauses and says so, on a program whose type would fill all memory" {
   var screen = Screen.new("let a x = x in " + "let a = (a, a) in ".repeat(60) + "a")
   expect screen.press("{run}{end}").text().contains("paused, as the types are huge")
-}
-
-// The `marks` of a demand's source, and of the part that it's shown to be about.
-fn marks_for(lesson: Lesson, demand: DemandId, part: PartId) -> Text {
-  marks_of(lesson, [lesson.solver.demands[demand].source], [lesson.program.parts[part].span])
-}
-
-fn marks_of(lesson: Lesson, lit: [Span], underlined: [Span]) -> Text {
-  var wanted = ""
-  for at, byte in lesson.program.source.bytes {
-    if byte.is_space() { continue }
-    wanted.add(
-      if lit.any(span => span.start <= at < span.end) {
-        "^"
-      } else if underlined.any(span => span.start <= at < span.end) {
-        "_"
-      } else {
-        "."
-      }
-    )
-  }
-
-  wanted
-}
-
-fn check_lights(program: Str) {
-  // The program gets a quarter of the rows, and all of it has to be in view.
-  var screen = Screen.new(program, (80, 24 + 4 * (program.lines().size + program.size / 40)))
-  var frame = screen.press("{run}2")
-  while not screen.lesson().is_over() {
-    lesson = screen.lesson()
-    if lesson.current_demand() is some(id) {
-      expect marks(frame) == marks_for(lesson, id, lesson.solver.demands[id].subject)
-    }
-
-    frame = screen.press(right)
-  }
-
-  lesson = screen.lesson()
-  both = lesson.chains else return
-  culprits = clash_narration.of_clash(lesson, both).lights.map(light => light.span)
-  expect marks(frame) == marks_of(lesson, culprits, [])
-  for chain in both {
-    for index, link in chain.links {
-      frame = screen.press(if index == 0 { tab } else { down })
-      if link.demand is some(id) {
-        expect marks(frame) == marks_for(lesson, id, link.place.part)
-      }
-    }
-  }
-}
-
-test "every step and link about an equation lights just the source that demands it" (seed: u64) {
-  var rng = random.new(seed)
-  check_lights(samples.sample(edit rng).source())
-}
-
-test "the same is lit in list recursions that have slips" {
-  var rng = random.new(each(0..12))
-  check_lights(exercises.with_slips(edit rng).natural_source())
 }
 
 test "no keys stop a lesson or change its program, on a screen of any size" (
