@@ -3,6 +3,7 @@ import extra/term_ui as ui
 import extra/tui
 import ./app { App }
 import ./examples { Example }
+import ./key_help
 import ./panes
 import ./source { Mistake }
 
@@ -55,7 +56,7 @@ pub fn show(edit app: App) {
       )
     }
 
-    panes.key_help(keys)
+    key_help.show(keys)
   })
 
   if app.chosen_example is some(chosen) { example_menu(edit app, chosen) }
@@ -85,7 +86,7 @@ fn example_menu(edit app: App, chosen: Size) {
     if ui.is_pressed(:enter) { app.load(Example.all[selected].program) }
     if ui.is_pressed(:escape) { app.chosen_example = none }
     if ui.is_pressed(:char('q'), mods: :ctrl) { ui.quit() }
-    panes.key_help([("↑↓", "choose"), ("Enter", "load"), ("Esc", "cancel")])
+    key_help.show([("↑↓", "choose"), ("Enter", "load"), ("Esc", "cancel")])
   })
 }
 

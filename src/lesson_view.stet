@@ -2,9 +2,11 @@
 import extra/term_ui as ui
 import extra/tui { Run, Style }
 import ./app { Pick, Viewer }
+import ./caption_box
 import ./chains { Chain }
 import ./clash_narration
 import ./folds { DemandRow }
+import ./key_help
 import ./lesson { Lesson, Stage }
 import ./narration { Caption, Light }
 import ./notation
@@ -58,18 +60,18 @@ pub fn show(edit viewer: Viewer) {
 
     border_style = if lesson.chains is none { Style {} } else { Style { color: :red } }
     max_rows = if caption.may_grow { max(0, rows - source_rows - framing_rows) } else { rows / 3 }
-    panes.caption(step_title(viewer), caption, columns, max_rows, border_style)
-    key_help(viewer)
+    caption_box.show(step_title(viewer), caption, columns, max_rows, border_style)
+    show_keys(viewer)
   })
 }
 
-fn key_help(viewer: Viewer) {
+fn show_keys(viewer: Viewer) {
   if viewer.pick is not none {
-    panes.key_help(outline_view.keys)
+    key_help.show(outline_view.keys)
   } else if viewer.lesson.chains is not none {
-    panes.key_help(clash_keys)
+    key_help.show(clash_keys)
   } else {
-    panes.key_help(step_keys)
+    key_help.show(step_keys)
   }
 }
 

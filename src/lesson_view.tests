@@ -1,5 +1,5 @@
 import ./screens {
-  Screen, backspace, caption_rows, end, equations_in, page_down, page_up, right, run, step_after,
+  Screen, backspace, end, equations_in, page_down, page_up, right, run, step_after,
 }
 
 test "a clicker's keys, Space and Backspace step too" {
@@ -19,13 +19,6 @@ test "`::` and `++` group to the right together, and `==` groups to the left" {
   )
   var screen = Screen.new(program)
   expect screen.press("{run}{end}").text().contains(said)
-}
-
-test "a caption is cut short at a third of the window" {
-  (rows, height, ending) = each((24, 8, "…"), (27, 9, "everywhere."))
-  var screen = Screen.new("let dup x = (x, x) in dup (dup (dup (dup (dup true))))", (80, rows))
-  shown = caption_rows(screen.press("{run}{right.repeat(65)}"))
-  expect screen.step() == 65 and shown.size == height and shown[height - 1].ends_with(ending)
 }
 
 test "an equation's smaller ones are listed below it, and take its mark in turn" {

@@ -56,14 +56,6 @@ test "an outline with no definitions says so, and its keys do nothing" {
   expect screen.press(each(up, down, "f", "o", "a", enter)).runs() == frame.runs()
 }
 
-test "each row of key help fits in 80 columns" {
-  (key, help) =
-    each(("1", "d outline"), (end, "d outline"), ("d", "f fold  o only this  a open all  Enter go"))
-  var screen = Screen.at_step("not 1", 0)
-  text = screen.press(key).text()
-  expect text.contains(help) and text.trim_end().ends_with("q quit")
-}
-
 fn folded_rows(frame: tui.Frame) -> List<Bool> {
   listed_rows(frame).map(row => row.contains("folded"))
 }
@@ -224,10 +216,4 @@ test "End may pause inside a folded definition, which is then shown open" {
   paused = screen.press(end)
   expect paused.text().contains("paused") and folded_rows(screen.press("d"))[0]
   expect screen.press("fd").runs() == paused.runs()
-}
-
-test "a caption that's too tall for the window leaves the key help in view" {
-  names = List.filled_by(150, n => "a{n}")
-  var screen = Screen.at_step("fun {names.join(" ")} -> let s = {names.join(" + ")} in s", 0)
-  expect screen.press(each("dfd3", "df3")).text().trim_end().ends_with("q quit")
 }

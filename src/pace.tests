@@ -125,8 +125,3 @@ test "Enter in the outline goes to the first stop that's left" {
 
   expect caption_text(screen.press("")).starts_with("`insert` : Int -> [Int] -> [Int] ")
 }
-
-test "the key help includes s, within 80 columns" {
-  var screen = Screen.at_step("1", 0)
-  expect screen.press("").text().trim_end().ends_with("s short  d outline  e edit  q quit")
-}

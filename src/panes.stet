@@ -1,16 +1,14 @@
-// The boxes that a lesson is drawn in.
+// What the screen's boxes have in common: their styles, and rows that scroll and are cut to fit.
 import extra/term_ui as ui
 import extra/tui { Run, Style, StyledRange }
-import ./narration { Caption, Role }
+import ./narration { Role }
+import ./tokens { digits }
 
 pub const muted = Style { dim: true }
 pub const strong = Style { bold: true }
 
 // The cells that a panel's border takes, in either direction.
 pub const border = 2
-
-// The caption keeps this height when it needs less, so that the screen holds still between steps.
-const caption_rows = 4
 
 pub table color(role: Role) -> tui.Color {
   :cause        => :yellow
@@ -57,48 +55,6 @@ fn clipped(runs: [Run], columns: Size) -> List<Run> {
   kept
 }
 
-pub fn caption(
-  title: Str,
-  caption: Caption,
-  columns: Size,
-  max_rows: Size,
-  border_style: Style = Style {},
-) {
-  width = max(1, columns - 2 * border)
-  runs = with_unknowns(wrap_at_spaces(caption.headline, width), strong)
-    + with_unknowns("\n{wrap_at_spaces(caption.detail, width)}", Style {})
-  needed = tui.wrap(runs, width).size
-  height = min(max(needed, caption_rows), max_rows) + border
-  ui.panel(
-    title,
-    height: :fixed(height),
-    padding: (1, 0),
-    border_style: border_style,
-    () => ui.styled_text(runs),
-  )
-}
-
-// The usual rules for prose would break a line in the middle of ?12 or ->.
-fn wrap_at_spaces(text: Str, columns: Size) -> Text {
-  var rows = List<Text>()
-  for line in text.lines() {
-    var row = ""
-    for index, word in line.split(' ').list() {
-      if index > 0 and tui.display_width("{row} {word}") > columns {
-        rows.push(replace(edit row, ""))
-      } else if index > 0 {
-        row.add(" ")
-      }
-
-      row.add(word)
-    }
-
-    rows.push(row)
-  }
-
-  rows.join("\n")
-}
-
 // Colors each unknown, so that students can watch them disappear.
 pub fn with_unknowns(text: Str, style: Style) -> List<Run> {
   var ranges: List<StyledRange> = [StyledRange { start: 0, end: text.size, style }]
@@ -113,19 +69,8 @@ pub fn with_unknowns(text: Str, style: Style) -> List<Run> {
   tui.styled_runs(text, ranges)
 }
 
-const digits = ascii_set("0123456789")
-
 // Pads or cuts a text to exactly this many columns.
 pub fn cell(text: Str, columns: Size) -> Text {
   cut = tui.truncate(text, columns)
   cut + " ".repeat(max(0, columns - tui.display_width(cut)))
-}
-
-// A row of keys, each with what it does.
-pub fn key_help(keys: [(Str, Str)]) {
-  runs = keys.flat_map(((key, action)) => [
-    Run { text: " {key}", style: strong },
-    Run { text: " {action} ", style: muted },
-  ])
-  ui.styled_text(runs, wraps: false)
 }

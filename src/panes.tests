@@ -1,8 +1,3 @@
-test wrap_at_spaces {
-  "so ?12 -> ?13", 5 => "so\n?12\n->\n?13"
-  "a   b\nc d", 5    => "a   b\nc d"
-}
-
 test "a row that's cut short always shows it" {
   runs = [Run { text: "x : " }, Run { text: "Int" }, Run { text: " -> Int" }]
   (columns, expected) = each((14, "x : Int -> Int"), (13, "x : Int -> I…"), (7, "x : In…"), (0, ""))

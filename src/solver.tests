@@ -4,6 +4,7 @@ import ./notation
 import ./samples { Sample }
 import ./solving { solve_all }
 import ./textbook
+import ./tokens
 
 // The program's type with its unknowns lettered in order, or the kind of clash.
 fn verdict(source: Str) -> Text {
@@ -16,7 +17,7 @@ fn verdict(source: Str) -> Text {
   var text = "", letters = Map<Text, Char>()
   whole = notation.solved(solver.graph, program.whole(), cut_at: Size.largest())
   for index, piece in whole.split('?').list() {
-    number = piece[..piece.skip(0, ascii_set("0123456789"))]
+    number = piece[..piece.skip(0, tokens.digits)]
     if index > 0 {
       text.push_char(letters.get_or_insert(number, Char(u8('a' + letters.size))))
     }

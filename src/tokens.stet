@@ -14,7 +14,7 @@ const symbols = [
   "->", "==", "::", "++", "&&", "||", "+", "-", "*", "<", ">", "=", "(", ")", "[", "]", ",",
 ]
 
-const digits = ascii_set("0123456789")
+pub const digits = ascii_set("0123456789")
 const name_bytes = ascii_set_where(c => c is 'a'..='z' | 'A'..='Z' | '0'..='9' | '_' | '\'')
 const text_ends = ascii_set("\"\n")
 
