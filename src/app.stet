@@ -1,6 +1,7 @@
 // The program's state, and what the user can do to it. This module knows nothing about the screen.
 import extra/tui
 import ./budget
+import ./chains { Chain }
 import ./demands { DemandId }
 import ./examples { Example }
 import ./folds { Change, Folds }
@@ -95,6 +96,14 @@ pub type Viewer {
   pub readonly shortfall: Shortfall? = none,
 }
 
+// What's in the middle of the screen, which also decides what ↑, ↓, Tab and Enter do.
+pub type Mode = lists | chains([Chain]) | outline
+
+pub fn Viewer.mode(self) -> Mode {
+  if @pick is not none { return :outline }
+  if @lesson.chains is some(both) { :chains(both) } else { :lists }
+}
+
 pub fn Viewer.move(edit self, move: Move) {
   (@lesson, @folds) = budget.attempt(() => moved(@lesson, @folds, @pace, move)) else {
     @shortfall = :refused
@@ -156,22 +165,24 @@ pub fn Viewer.current_part(self) -> PartId? {
   Size.of(@lesson.named_count() - 1)
 }
 
-// Moves up or down the parts, or at a clash along a chain. Above a chain's first link is the clash
-// as a whole.
-pub fn Viewer.browse(edit self, rows: Int) {
-  if @lesson.chains is some(both) {
-    (side, index) = if @focus is :link(side, index) {
-      (side, index + rows)
-    } else {
-      (Side.left, rows - 1)
-    }
+// Moves up or down the list of parts.
+pub fn Viewer.browse_parts(edit self, rows: Int) {
+  part = @current_part() else return
+  listed = @folds.part_rows(@lesson)
+  row = listed.find(part) else panic("the current part is always listed")
+  @focus = :part(listed[(row + rows).clamp(0, listed.size - 1)])
+}
 
-    @focus = if index < 0 { :step } else { :link(side, min(index, both[Int(side)].links.size - 1)) }
-  } else if @current_part() is some(part) {
-    listed = @folds.part_rows(@lesson)
-    row = listed.find(part) else panic("the current part is always listed")
-    @focus = :part(listed[(row + rows).clamp(0, listed.size - 1)])
+// Moves along a chain. Above its first link is the clash as a whole.
+pub fn Viewer.browse_chain(edit self, rows: Int) {
+  both = @lesson.chains else return
+  (side, index) = if @focus is :link(side, index) {
+    (side, index + rows)
+  } else {
+    (Side.left, rows - 1)
   }
+
+  @focus = if index < 0 { :step } else { :link(side, min(index, both[Int(side)].links.size - 1)) }
 }
 
 // Goes to the start of the other chain, or of the left one if neither has been picked.

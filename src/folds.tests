@@ -228,7 +228,8 @@ fn check_against_model(edit rng: random.Rng, source: Str) {
     expect folds.demand_rows(lesson) == model.demand_rows()
     expect folds.changed_names(lesson) == model.changed_names(step)
 
-    viewer.browse(if rng.chance(0.5) { 1 } else { -1 })
+    rows = if rng.chance(0.5) { 1 } else { -1 }
+    if step.chains is none { viewer.browse_parts(rows) } else { viewer.browse_chain(rows) }
     if viewer.focus is :part(part) { expect model.part_rows().has(part) }
   }
 }

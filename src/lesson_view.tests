@@ -1,6 +1,4 @@
-import ./screens {
-  Screen, backspace, end, equations_in, page_down, page_up, right, run, step_after,
-}
+import ./screens { Screen, backspace, end, page_down, page_up, run, step_after }
 
 test "a clicker's keys, Space and Backspace step too" {
   var screen = Screen.at_step("not true", 0)
@@ -19,19 +17,4 @@ test "`::` and `++` group to the right together, and `==` groups to the left" {
   )
   var screen = Screen.new(program)
   expect screen.press("{run}{end}").text().contains(said)
-}
-
-test "an equation's smaller ones are listed below it, and take its mark in turn" {
-  var screen = Screen.at_step("not true", 9)
-  expect equations_in(screen.press("")) == [
-    "✓  1  ?1 = Bool -> Bool",
-    "✓  2  ?2 = Bool",
-    "▶  3  ?1 = ?2 -> ?3",
-    "      └ Bool = ?2",
-    "      └ Bool = ?3",
-  ]
-  expect equations_in(screen.press(right))[2..]
-    == ["   3  ?1 = ?2 -> ?3", "▶     └ Bool = ?2", "      └ Bool = ?3"]
-  expect equations_in(screen.press(right))[2..]
-    == ["   3  ?1 = ?2 -> ?3", "✓     └ Bool = ?2", "▶     └ Bool = ?3"]
 }

@@ -145,7 +145,8 @@ test "of the lit lines, those nearest to where a piece starts are shown first" (
   var screen = Screen.new(program, (200, 24))
   for typed in [Text(run)] + wander(edit rng, 56) {
     shown = lines_in_view(screen.press(typed))
-    lights = lesson_view.lights_of(screen.viewer(), lesson_view.caption_of(screen.viewer()))
+    viewer = screen.viewer()
+    lights = lesson_view.lights_of(viewer, lesson_view.commentary(viewer).caption)
     pieces = lights.map(light => light.span) + lights.filter_map(light => light.subject)
     starts = pieces.map(piece => piece.line_in(program))
     lit = pieces.flat_map(piece => {

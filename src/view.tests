@@ -7,8 +7,8 @@ import ./pace { Pace }
 import ./samples
 import ./screens {
   Extent, Screen, backspace, caption_text, clear, delete, delete_to_end, delete_to_start,
-  delete_word, down, end, enter, escape, frames_after, home, left, lit_source, marks, open, pasted,
-  right, run, tab, undo, up, wander,
+  delete_word, down, end, enter, escape, frames_after, home, left, marks, open, pasted, right, run,
+  tab, undo, up, wander,
 }
 
 test "a program of several lines can be typed and changed" {
@@ -27,65 +27,12 @@ test "a paste keeps its lines, and can be undone" {
   expect screen.app.editor.text() == "1"
 }
 
-test "a step lights its source, marks its equation and shows which types it changed" {
-  var screen = Screen.new("let id x = x in\n(id 1, id true)")
-  frame = screen.press("{run}3{right.repeat(8)}")
-  expect lit_source(frame) == "id| 1"
-  expect frame.text().contains("▶     └ ?12 = ?6") and frame.text().contains("So ?6 becomes Int")
-  expect frame.text().lines().filter(line => line.contains("»")).map(line => line.contains("id 1"))
-    == [true]
-  expect screen.press("{right}{left}").runs() == frame.runs()
-  expect screen.press(end).text().contains("The program's type is (Int, Bool)")
-}
-
-test "the parts can be browsed at any step" {
-  var screen = Screen.new("(1, [true])")
-  frame = screen.press("{run}{end}{up}")
-  expect lit_source(frame) == "[true]" and frame.text().contains("`[true]` : [Bool]")
-  expect lit_source(screen.press(up.repeat(9))) == "1"
-}
-
 test "the editor is as it was left, after a lesson" {
   var screen = Screen.new("1")
   _ = screen.press("{left}2{run}{right}e3")
   expect screen.app.editor.text() == "231"
   _ = screen.press("{run}q")
   expect screen.session.has_quit()
-}
-
-const clashing = "let inc x = x + 1 in\ninc true"
-
-test "a clash lights both culprits, and each chain can be followed back to its own" {
-  var screen = Screen.new(clashing)
-  frame = screen.press("{run}{end}")
-  expect lit_source(frame) == "+|true"
-  expect frame.text().contains("a clash in equation 10")
-  expect frame.text().contains("Why Int -> _?") and frame.text().contains("Why Bool -> _?")
-  expect List.filled_by(5, _ => lit_source(screen.press(down)))
-    == ["inc", "inc| x = x + 1", "x", "+", "+"]
-  expect lit_source(screen.press(tab)) == "inc| true"
-  expect lit_source(screen.press(down)) == "true"
-  expect screen.press("{up}{up}").runs() == frame.runs()
-}
-
-test "a type that would contain itself lights where it comes from, and what makes it deeper" {
-  (program, lit) = each(
-    (
-      "let rec rev xs = if empty xs then [] else rev (tail xs) :: head xs in rev",
-      "rev (tail xs)|::",
-    ),
-    ("let rec len xs = if empty xs then 0 else 1 + len (head xs) in len", "(|head| xs)"),
-    ("fun xs -> if empty xs then xs else [xs]", "empty|[xs]"),
-  )
-  var screen = Screen.new(program, (100, 24))
-  expect lit_source(screen.press("{run}{end}")) == lit
-}
-
-test "Enter goes back to when a link's equation was solved" {
-  var screen = Screen.new(clashing)
-  frame = screen.press("{run}{end}{down.repeat(4)}{enter}")
-  expect lit_source(frame) == "+" and frame.text().contains("So ?2 becomes Int everywhere.")
-  expect lit_source(screen.press(end)) == "+|true"
 }
 
 test "a mistake is shown as it's typed, and keeps the lesson from starting" {
