@@ -45,55 +45,66 @@ table Status | mark: Str | color: tui.Color {
   done       | "✓"       | :green
 }
 
-// Lists the demands, with the smaller equations that the current one has been split into.
+// A row in the list of equations. A smaller equation is one that the current demand was split into.
+type Row = demands(DemandRow, Status) | smaller(Equation, Status)
+
 fn equations(viewer: Viewer) {
-  lesson = viewer.lesson
-  listed = viewer.folds.demand_rows(lesson)
-  current = lesson.current_demand().map(id => listed.partition_point(row => row.last < id))
-  pieces = pieces_of_current(lesson)
-  count = listed.size
-  last_before_pieces = current else max(0, count - 1)
-  current_row = last_before_pieces + pieces.count(((_, status)) => status != :waiting)
-  panes.rows("Equations", count + pieces.size, current_row, width: :percent(43), (row, _) => {
-    if pieces.get(row - last_before_pieces - 1) is some((equation, status)) {
-      return equation_row(
-        status,
-        "",
-        "{"  ".repeat(equation.depth - 1)}└ {narration.equation_text(lesson, equation)}",
-      )
-    }
-
-    index = if row > last_before_pieces { row - pieces.size } else { row }
-    DemandRow { first, last, name } = listed[index]
-    status: Status = if index == current and row == current_row {
-      :current
-    } else if last < lesson.solver.demands_begun and index != current {
-      :done
-    } else {
-      :waiting
-    }
-
-    match name {
-      some(part) => equation_row(status, "{first + 1}-{last + 1}", lesson.program.text_of(part))
-      none => equation_row(status, "{first + 1}", narration.demand_text(lesson, first))
-    }
+  rows = equation_rows(viewer)
+  current = rows.find_where(row => row is :demands(_, :current) | :smaller(_, :current))
+  in_view = current else max(0, rows.size - 1)
+  panes.rows("Equations", rows.size, in_view, width: :percent(43), (index, _) => {
+    drawn(viewer.lesson, rows[index])
   })
 }
 
-fn pieces_of_current(lesson: Lesson) -> List<(Equation, Status)> {
-  if lesson.event is not :solver_step(:worked(_)) { return [] }
-  var pieces = List<(Equation, Status)>()
-  for worked in reverse lesson.solver.worked {
-    if worked.equation.parent is none { break }
-    pieces.push((worked.equation, if pieces.is_empty() { :current } else { :done }))
+// The demands, with the current one's smaller equations just below it.
+fn equation_rows(viewer: Viewer) -> List<Row> {
+  lesson = viewer.lesson
+  current = lesson.current_demand()
+  var rows = List<Row>()
+  for demands in viewer.folds.demand_rows(lesson) {
+    if current is some(id) and demands.first <= id <= demands.last {
+      rows.append(rows_for_current(lesson, demands))
+    } else {
+      is_done = demands.last < lesson.solver.demands_begun
+      rows.push(:demands(demands, if is_done { :done } else { :waiting }))
+    }
   }
 
-  pieces.reverse()
-  for equation in reverse lesson.solver.pending { pieces.push((equation, :waiting)) }
-  pieces
+  rows
 }
 
-fn equation_row(status: Status, number: Str, text: Str) -> List<Run> {
+// The current demand has the mark until the first of its smaller equations is worked.
+fn rows_for_current(lesson: Lesson, demands: DemandRow) -> List<Row> {
+  if lesson.event is not :solver_step(:worked(_)) { return [:demands(demands, :current)] }
+
+  // The record is read from the latest equation back to the demand's own.
+  var rows = List<Row>()
+  for worked in reverse lesson.solver.worked {
+    if worked.equation.parent is none { break }
+    rows.push(:smaller(worked.equation, if rows.is_empty() { :current } else { :done }))
+  }
+
+  rows.push(:demands(demands, if rows.is_empty() { :current } else { :waiting }))
+  rows.reverse()
+  for equation in reverse lesson.solver.pending { rows.push(:smaller(equation, :waiting)) }
+  rows
+}
+
+fn drawn(lesson: Lesson, row: Row) -> List<Run> {
+  match row {
+    :demands(DemandRow { first, last, name: some(name) }, status) =>
+      marked(status, "{first + 1}-{last + 1}", lesson.program.text_of(name))
+    :demands(DemandRow { first, .. }, status) =>
+      marked(status, "{first + 1}", narration.demand_text(lesson, first))
+    :smaller(equation, status) => {
+      indent = "  ".repeat(equation.depth - 1)
+      marked(status, "", "{indent}└ {narration.equation_text(lesson, equation)}")
+    }
+  }
+}
+
+fn marked(status: Status, number: Str, text: Str) -> List<Run> {
   mark = Run { text: status.mark, style: Style { color: status.color } }
   style = Style { bold: status == :current, dim: status == :done }
   [mark, Run { text: "{number.pad_start(3)}  ", style: muted }] + panes.with_unknowns(text, style)
