@@ -1,8 +1,100 @@
+// Typing and undoing, then line breaks, and then mistakes.
 import random
 import ./samples
 import ./screens {
-  Screen, caption_text, end, enter, lines_in_view, listed_rows, pasted, redo, run, soft_breaks,
-  undo, up,
+  Extent, Screen, backspace, caption_text, clear, delete, delete_to_end, delete_to_start,
+  delete_word, down, end, enter, escape, left, lines_in_view, listed_rows, open, pasted, redo,
+  right, run, soft_breaks, tab, undo, up,
+}
+
+test "a program of several lines can be typed and changed" {
+  var screen = Screen.new("")
+  frame = screen.press("let q = 1{enter}q{up}{up}X")
+  expect screen.app.editor.text() == "lXet q = 1\nq"
+  expect frame.text().contains("lXet q = 1") and frame.cursor is not none
+  expect not screen.session.has_quit()
+}
+
+test "a paste keeps its lines, and can be undone" {
+  var screen = Screen.new("1")
+  _ = screen.press(pasted(" +\r2"))
+  expect screen.app.editor.text() == "1 +\n2"
+  _ = screen.press(undo)
+  expect screen.app.editor.text() == "1"
+}
+
+test "Ctrl-Alt-_ redoes what was undone" {
+  var screen = Screen.new("")
+  _ = screen.press("{pasted("1 + 2")}{undo}")
+  expect screen.app.editor.text() == ""
+  _ = screen.press(redo)
+  expect screen.app.editor.text() == "1 + 2"
+}
+
+test "an example replaces the program, which undo brings back" {
+  var screen = Screen.new("")
+  _ = screen.press("mine{open}x{escape}")
+  expect screen.app.editor.text() == "mine" and screen.app.chosen_example is none
+  _ = screen.press("{open}{down}{enter}")
+  expect screen.app.editor.text() == "fun f g x -> f (g x)"
+  _ = screen.press(undo)
+  expect screen.app.editor.text() == "mine"
+}
+
+test "Ctrl-N clears the program, which undo brings back" {
+  var screen = Screen.new("1 +\n2")
+  expect screen.press(clear).text().contains("Type a program") and screen.app.editor.text() == ""
+  _ = screen.press(undo)
+  expect screen.app.editor.text() == "1 +\n2"
+}
+
+const editor_keys = [
+  "x",
+  " ",
+  "(",
+  "é",
+  "1 +",
+  enter,
+  tab,
+  backspace,
+  delete,
+  delete_word,
+  delete_to_end,
+  delete_to_start,
+  clear,
+  up,
+  down,
+  left,
+  right,
+  end,
+  undo,
+  "{open}{down}{enter}",
+  pasted("[1,\r2]"),
+  "{run}{end}e",
+]
+
+test "whatever is typed in the editor, undo brings the program back" (
+  seed: u64,
+  columns: Extent,
+  rows: Extent,
+) {
+  var rng = random.new(seed)
+  program = samples.sample(edit rng).natural_source()
+  var screen = Screen.new(program, (columns, rows / 2))
+  for _ in 0..15 { _ = screen.press(editor_keys[rng.below(editor_keys.size)]) }
+  _ = screen.press(undo.repeat(60))
+  expect screen.app.editor.text() == program and not screen.session.has_quit()
+}
+
+test "any text can be typed into the editor" (text: Text) {
+  var screen = Screen.new(text)
+  expect screen.press("").text().contains("Ctrl-R run")
+}
+
+test "the summary of the language needs a window of 18 rows" {
+  (rows, is_shown) = each((18, true), (17, false))
+  var screen = Screen.new("", (80, rows))
+  expect screen.press("").text().contains("The language") == is_shown
 }
 
 // Pastes a program in which each ⏎ is one of the soft line breaks, and tries each of those in turn.
@@ -92,6 +184,19 @@ test "Enter adds a line after a paste, however that ended" {
   expect screen.app.editor.text() == "# note\n\n1"
 }
 
+test "a mistake is shown as it's typed, and keeps the lesson from starting" {
+  var screen = Screen.new("1 +\n")
+  frame = screen.press("oops{run}")
+  expect frame.text().contains("Line 2: `oops` isn't defined here.") and screen.app.viewer is none
+  expect frame.runs()[3].filter(each => each.style.underline).map(each => each.text) == ["oops"]
+  expect screen.press("{undo}2").text().contains("Ready.")
+}
+
+test "a mistake at the end of the program can be deleted" {
+  var screen = Screen.new("1 +")
+  expect screen.press(backspace).text().contains("Ready.") and screen.app.editor.text() == "1 "
+}
+
 test "Ctrl-R goes to a mistake that's out of view" {
   program = "let a = oops in\n" + "let b = 1 in\n".repeat(30) + "a"
   var screen = Screen.new("")
@@ -141,18 +246,4 @@ test "Ctrl-R leaves the cursor in a blank program, where no mistake is shown" {
   var screen = Screen.new("\n\n ")
   _ = screen.press(run)
   expect screen.app.editor.after_cursor == "" and screen.app.viewer is none
-}
-
-test "Ctrl-Alt-_ redoes what was undone" {
-  var screen = Screen.new("")
-  _ = screen.press("{pasted("1 + 2")}{undo}")
-  expect screen.app.editor.text() == ""
-  _ = screen.press(redo)
-  expect screen.app.editor.text() == "1 + 2"
-}
-
-test "the summary of the language needs a window of 18 rows" {
-  (rows, is_shown) = each((18, true), (17, false))
-  var screen = Screen.new("", (80, rows))
-  expect screen.press("").text().contains("The language") == is_shown
 }

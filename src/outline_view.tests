@@ -1,7 +1,12 @@
+// The outline, and what folding does on the screen. folds.tests checks folding against a model.
+import random
+import ./app { Focus, Pick }
 import ./examples { Example }
+import ./pace { Pace }
+import ./samples
 import ./screens {
-  Screen, caption_text, down, end, enter, escape, home, left, listed_rows, lit_source, numbers,
-  right, run, step_after, stops, tab, up,
+  Extent, Screen, caption_text, down, end, enter, escape, frames_after, home, left, listed_rows,
+  lit_source, marks, numbers, right, run, step_after, stops, tab, up, wander,
 }
 
 const nested = """
@@ -216,4 +221,43 @@ test "End may pause inside a folded definition, which is then shown open" {
   paused = screen.press(end)
   expect paused.text().contains("paused") and folded_rows(screen.press("d"))[0]
   expect screen.press("fd").runs() == paused.runs()
+}
+
+test "with the same folds a step looks the same however it's reached, on a screen of any size" (
+  seed: u64,
+  columns: Extent,
+  rows: Extent,
+) {
+  var rng = random.new(seed)
+  program = samples.sample(edit rng).natural_source()
+  var screen = Screen.new(program, if rng.chance(0.5) { (80, 24) } else { (columns, rows / 2) })
+  var first_seen = Map<(Size, List<Bool>, Pace, Focus, Pick?), tui.Frame>()
+  _ = screen.press(run)
+  for typed in wander(edit rng, 65) {
+    frame = screen.press(typed)
+    viewer = screen.viewer()
+    folded = viewer.folds.entries.map(entry => entry.is_folded)
+    state = (screen.step(), folded, viewer.pace, viewer.focus, viewer.pick)
+    expect first_seen.get_or_insert(state, frame).runs() == frame.runs()
+  }
+
+  _ = screen.press("e")
+  expect screen.app.viewer is none and screen.app.editor.text() == program
+}
+
+test "folding changes no stop's lights, and only adds to its caption" (seed: u64) {
+  var rng = random.new(seed)
+  var screen = Screen.new(samples.sample(edit rng).natural_source(), (100, 60))
+  frames = frames_after(edit screen, run)
+
+  _ = screen.press(
+    "{home}d{down.repeat(rng.below(3))}f{down.repeat(rng.between(1, 3))}{samples.pick(edit rng, ["", "f"])}d"
+  )
+  while not screen.lesson().is_over() {
+    frame = screen.press(right)
+    unfolded = frames[screen.step()]
+    expect marks(frame) == marks(unfolded)
+    expect caption_text(frame).starts_with(caption_text(unfolded))
+    if screen.lesson().chains is not none { expect frame.runs() == unfolded.runs() }
+  }
 }

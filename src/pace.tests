@@ -1,8 +1,10 @@
+import random
 import extra/tui
 import ./examples { Example }
+import ./samples
 import ./screens {
-  Screen, caption_text, down, end, enter, left, listed_rows, lit_source, numbers, right, run,
-  step_after, stops, tab, up,
+  Screen, caption_text, down, end, enter, frames_after, home, left, listed_rows, lit_source,
+  numbers, right, run, step_after, stops, tab, up,
 }
 
 fn with_short_steps(program: Str) -> Screen {
@@ -124,4 +126,18 @@ test "Enter in the outline goes to the first stop that's left" {
   }
 
   expect caption_text(screen.press("")).starts_with("`insert` : Int -> [Int] -> [Int] ")
+}
+
+test "short steps change nothing below the top line at any stop, with or without folds" (
+  seed: u64,
+) {
+  var rng = random.new(seed)
+  var screen = Screen.new(samples.sample(edit rng).natural_source())
+  folding = samples.pick(edit rng, ["", "dfd", "d{down}fd", "d{down}od"])
+  frames = frames_after(edit screen, "{run}{folding}")
+
+  _ = screen.press("{home}s")
+  while not screen.lesson().is_over() {
+    expect screen.press(right).runs()[1..] == frames[screen.step()].runs()[1..]
+  }
 }

@@ -1,6 +1,7 @@
 import random
 import ./reading { read_sample }
 import ./samples
+import ./screens { Screen, end, run }
 
 // The text of each part that's made of other parts, in order.
 fn groups(source: Str) -> Text {
@@ -68,4 +69,17 @@ test "a program that has only the parentheses that it needs is written back as i
     "let rec f x = let y = x in\ny in\nf (fun z -> z, [1, 2])",
   )
   expect read_sample(source).natural_source() == source
+}
+
+test "`::` and `++` group to the right together, and `==` groups to the left" {
+  (program, said) = each(
+    ("\"a\" ++ \"b\" :: []", "Step 21: a clash"),
+    ("\"a\" ++ \"b\" :: []", "[_] is demanded by `::` on line 1."),
+    ("\"a\" ++ \"b\" :: []", "Text is demanded by `++` on line 1."),
+    ("(\"a\" ++ \"b\") :: []", "The program's type is [Text] "),
+    ("1 == 2 == true", "The program's type is Bool "),
+    ("true == 1 == 2", "Step 15: a clash"),
+  )
+  var screen = Screen.new(program)
+  expect screen.press("{run}{end}").text().contains(said)
 }
