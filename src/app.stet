@@ -4,7 +4,7 @@ import ./budget
 import ./chains { Chain }
 import ./demands { DemandId }
 import ./examples { Example }
-import ./folds { Change, Folds }
+import ./folds { Refolding, Folds }
 import ./lesson { Lesson, Stage }
 import ./outline { Entry, EntryId }
 import ./pace { Pace }
@@ -140,7 +140,7 @@ fn moved(before: Lesson, folds_before: Folds, pace: Pace, move: Move) -> (Lesson
       folds = folds.opened_at(lesson)
     }
     :definition(id) => {
-      folds = folds.changed(:open_around(id))
+      folds = folds.after(:open_around(id))
       go_to_definition(edit lesson, folds, pace, folds.entries[id])
     }
     :end => lesson.skip_to_end()
@@ -219,10 +219,10 @@ pub fn Viewer.browse_outline(edit self, rows: Int) {
   @pick = Pick { row: (row + rows).clamp(0, @folds.entries.size - 1), is_lit: true }
 }
 
-pub fn Viewer.refold(edit self, change: Change) {
+pub fn Viewer.refold(edit self, refolding: Refolding) {
   // Folding never moves the lesson, or changes its types or its chains.
   claim identical(@lesson, old @lesson)
 
-  @folds = @folds.changed(change)
+  @folds = @folds.after(refolding)
   if @focus is :part(part) and not @folds.part_rows(@lesson).has(part) { @focus = :step }
 }

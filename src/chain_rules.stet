@@ -194,7 +194,7 @@ pub proof fn tied_places_have_one_type(solver: Solver, id: DemandId, one: Place,
   }
 }
 
-// The piece of a type at a position, if it has the shapes that lead there.
+// The type inside another at a position, if it has the shapes that lead there.
 pub spec fn tree_at(tree: Tree, position: [Descent]) -> Tree? {
   last = position.last() else return tree
   some(:shape(kind, first, second)) = tree_at(tree, position[..position.size - 1]) else return none

@@ -13,7 +13,7 @@ fn reasoning(source: Str) -> List<List<Text>> {
   both = explain(run) else panic("there's no clash")
   both.map(chain => chain.links.map(link => {
     reason = if link.demand is some(id) { run.demands[id].source.text_in(source) } else { "itself" }
-    "{program.text_of(link.place.part)} : {notation.outline(link.place.position, chain.head)}, by {reason}"
+    "{program.text_of(link.place.part)} : {notation.with_blanks(link.place.position, chain.head)}, by {reason}"
   }))
 }
 

@@ -107,11 +107,11 @@ pub fn of_link(lesson: Lesson, side: Side, chain: Chain, index: Size) -> Caption
 
 // What a link says about its part's type.
 pub fn finding(chain: Chain, index: Size) -> Text {
-  notation.outline(chain.links[index].place.position, chain.head)
+  notation.with_blanks(chain.links[index].place.position, chain.head)
 }
 
 // The type that a chain is about.
-pub fn conclusion(chain: Chain) -> Text { notation.outline([], chain.head) }
+pub fn conclusion(chain: Chain) -> Text { notation.with_blanks([], chain.head) }
 
 // A few words for a link's reason, to go beside it.
 pub fn label(lesson: Lesson, link: Link) -> Str {

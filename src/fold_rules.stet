@@ -22,17 +22,17 @@ pub spec fn Folds.shows(self, lesson: Lesson) -> Bool {
   lesson.solver.has_clashed() or not any entry in @entries { hides(entry, lesson) }
 }
 
-// Whether the latest step finishes a folded definition that changed the type of a name around it.
-pub spec fn Folds.has_changes(self, lesson: Lesson) -> Bool {
+// Whether the latest step finishes a folded definition that settled the type of a name around it.
+pub spec fn Folds.settles_names(self, lesson: Lesson) -> Bool {
   lesson.event is :solver_step(:generalized(id))
     and lesson.solver.demands.get(id) is some(last)
     and last.need is :general_except(around)
     and @entries.first_where(each => each.is_folded and each.name == last.subject) is some(entry)
-    and any name in around { has_changed(lesson.solver, entry, name) }
+    and any name in around { settles(lesson.solver, entry, name) }
 }
 
 // Whether one of a definition's equations solved an unknown in this name's type.
-spec fn has_changed(solver: Solver, entry: Entry, name: PartId) -> Bool {
+spec fn settles(solver: Solver, entry: Entry, name: PartId) -> Bool {
   any unknown: TypeId {
     solver.graph.contains(name, unknown)
       and was_solved_in(entry, solver.demands, solver.worked, unknown)

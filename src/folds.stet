@@ -42,8 +42,9 @@ fn Folds.cover(self, part: PartId) -> PartId? {
   if part < @covers.size { @covers[part] } else { none }
 }
 
-// Whether the lesson's latest step is a clash, or isn't hidden.
-pub fn Folds.is_stop(self, lesson: Lesson) -> Bool {
+// Whether the lesson's latest step is a clash, or isn't hidden. Short steps may still pass over it,
+// so `Pace.stops_at` says whether it's a stop.
+pub fn Folds.is_step_shown(self, lesson: Lesson) -> Bool {
   claim result == @shows(lesson)
 
   part = lesson.subject() else return true
@@ -98,18 +99,18 @@ pub fn Folds.opened_at(self, lesson: Lesson) -> Folds {
   @refolded(entry => entry.is_folded and (not entry.has(part) or shows_through(lesson, entry.name)))
 }
 
-// At a folded definition's last stop, the names around it whose types it changed. A type reads
+// At a folded definition's last stop, the names around it whose types it settled. A type reads
 // differently just when one of its unknowns has been solved.
-pub fn Folds.changed_names(self, lesson: Lesson) -> List<PartId> {
+pub fn Folds.settled_names(self, lesson: Lesson) -> List<PartId> {
   claim if lesson.event is :solver_step(:generalized(id))
       and lesson.solver.demands.get(id) is some(last)
       and last.need is :general_except(around) {
     if @entries.first_where(each => each.is_folded and each.name == last.subject) is some(entry) {
-      every name in around { result.has(name) == has_changed(lesson.solver, entry, name) }
+      every name in around { result.has(name) == settles(lesson.solver, entry, name) }
     }
   }
 
-  claim result.is_empty() != @has_changes(lesson)
+  claim result.is_empty() != @settles_names(lesson)
 
   :solver_step(:generalized(id)) = lesson.event else return []
   all = lesson.solver.demands
@@ -144,10 +145,11 @@ fn Folds.folded_entry(self, name: PartId) -> Entry? {
   none
 }
 
-pub type Change = toggle(EntryId) | open_only(EntryId) | open_around(EntryId) | open_all
+// The ways to fold and open definitions.
+pub type Refolding = toggle(EntryId) | open_only(EntryId) | open_around(EntryId) | open_all
 
-pub fn Folds.changed(self, change: Change) -> Folds {
-  match change {
+pub fn Folds.after(self, refolding: Refolding) -> Folds {
+  match refolding {
     :toggle(id) => {
       name = @entries[id].name
       @refolded(entry => entry.is_folded != (entry.name == name))

@@ -74,7 +74,7 @@ fn Model.is_routine(self, step: Lesson) -> Bool {
 }
 
 fn Model.is_stop(self, step: Lesson) -> Bool {
-  is_skipped = @is_short and @is_routine(step) and @changed_names(step).is_empty()
+  is_skipped = @is_short and @is_routine(step) and @settled_names(step).is_empty()
   not is_skipped and not @lets.any(each => each.hides(step))
 }
 
@@ -127,7 +127,7 @@ fn names_around(program: Program, span: Span) -> List<PartId> {
   names.sorted()
 }
 
-fn Model.changed_names(self, now: Lesson) -> List<PartId> {
+fn Model.settled_names(self, now: Lesson) -> List<PartId> {
   fold = @lets.first_where(each => each.is_folded and each.is_finished_by(now)) else return []
   before = @steps.last_where(step => {
     not now.solver.demands[..step.solver.demands_begun].any(
@@ -226,7 +226,7 @@ fn check_against_model(edit rng: random.Rng, source: Str) {
     expect folds.entries.map(each => each.is_folded) == model.lets.map(each => each.is_folded)
     expect folds.part_rows(lesson) == model.part_rows()
     expect folds.demand_rows(lesson) == model.demand_rows()
-    expect folds.changed_names(lesson) == model.changed_names(step)
+    expect folds.settled_names(lesson) == model.settled_names(step)
 
     rows = if rng.chance(0.5) { 1 } else { -1 }
     if step.chains is none { viewer.browse_parts(rows) } else { viewer.browse_chain(rows) }

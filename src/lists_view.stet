@@ -29,7 +29,11 @@ pub fn handle_keys(edit viewer: Viewer) {
 pub fn caption(viewer: Viewer) -> Caption {
   lesson = viewer.lesson
   if viewer.focus is :part(part) { return narration.of_part(lesson, part) }
-  narration.with_changes(lesson, narration.of_step(lesson), viewer.folds.changed_names(lesson))
+  narration.with_settled_names(
+    lesson,
+    narration.of_step(lesson),
+    viewer.folds.settled_names(lesson),
+  )
 }
 
 pub fn show(viewer: Viewer) {

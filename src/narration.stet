@@ -19,10 +19,10 @@ pub data Caption { headline: Text, detail: Text, lights: List<Light> = [], may_g
 
 const max_quote_columns = 32
 
-// The types of the changed names share about this many bytes, so that long ones leave room for
+// The types of the settled names share about this many bytes, so that long ones leave room for
 // every name.
-const changes_size = 400
-const min_change_size = 40
+const settled_size = 400
+const min_settled_size = 40
 
 pub fn of_step(lesson: Lesson) -> Caption {
   match lesson.event {
@@ -45,14 +45,14 @@ pub fn of_step(lesson: Lesson) -> Caption {
 
 // Adds what a folded definition did to these names. No other stop tells of it, so this doesn't use
 // `listed`, which would leave some out.
-pub fn with_changes(lesson: Lesson, take caption: Caption, names: [PartId]) -> Caption {
-  var changes = names.map(name => {
-    cut_at = (changes_size / names.size).clamp(min_change_size, notation.readable_size)
+pub fn with_settled_names(lesson: Lesson, take caption: Caption, names: [PartId]) -> Caption {
+  var settled = names.map(name => {
+    cut_at = (settled_size / names.size).clamp(min_settled_size, notation.readable_size)
     "{quote(lesson.program, name)} : {notation.solved(lesson.solver.graph, name, cut_at)}"
   })
 
-  last = changes.pop() else return caption
-  all = if changes.is_empty() { last } else { "{changes.join(", ")} and {last}" }
+  last = settled.pop() else return caption
+  all = if settled.is_empty() { last } else { "{settled.join(", ")} and {last}" }
   Caption { ..caption, detail: "{caption.detail}\nWorking it out also made {all}.", may_grow: true }
 }
 

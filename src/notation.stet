@@ -6,8 +6,8 @@ import ./types { Head, Kind, TypeId, Types }
 // this many bytes are written, what's left of it is written as "…".
 pub const readable_size = 200
 
-// An outline has to share its line, so beyond this size it loses its outer levels.
-const outline_size = 80
+// A type with blanks has to share its line, so beyond this size it loses its outer levels.
+const blanked_size = 80
 
 // What's written before, between and after a shape's children.
 table punctuation(kind: Kind) -> (Str, Str, Str) {
@@ -36,14 +36,14 @@ pub fn as_built(graph: Types, id: TypeId) -> Text {
 
 // Writes just what a chain says about a type, which is that it has `head` at `position`. All else
 // is left blank, as in `_ -> [Int]`.
-pub fn outline(position: [Descent], head: Head) -> Text {
+pub fn with_blanks(position: [Descent], head: Head) -> Text {
   var (text, kind) = match head {
     :unknown(number) => ("?{number}", none)
     :shape(kind) => (shape_text(kind, List.filled(kind.child_count, "_")), some(kind))
   }
 
   for descent in reverse position {
-    if text.size >= outline_size { return "…{text}…" }
+    if text.size >= blanked_size { return "…{text}…" }
     var children = List.filled(descent.kind.child_count, Text("_"))
     is_wrapped = kind is some(inner) and needs_parentheses(inner, descent.kind, descent.index)
     children[descent.index] = if is_wrapped { "({text})" } else { text }

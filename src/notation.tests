@@ -24,9 +24,9 @@ test "a type with 2^60 leaves is cut short" {
   expect text.size < 1000 and text.ends_with(", …)")
 }
 
-test "an outline leaves the rest of a type blank, and keeps its innermost levels" {
+test "what a chain isn't about is left blank, and a deep type keeps its innermost levels" {
   parameter = Descent { kind: :function, index: 0 }
   item = Descent { kind: :list, index: 0 }
-  expect outline([parameter, parameter, item], :shape(:pair)) == "([(_, _)] -> _) -> _"
-  expect outline(List.filled(1000, item), :unknown(7)) == "…{"[".repeat(39)}?7{"]".repeat(39)}…"
+  expect with_blanks([parameter, parameter, item], :shape(:pair)) == "([(_, _)] -> _) -> _"
+  expect with_blanks(List.filled(1000, item), :unknown(7)) == "…{"[".repeat(39)}?7{"]".repeat(39)}…"
 }

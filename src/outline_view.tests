@@ -192,7 +192,7 @@ test "an unfinished let rec is announced, and so is a name that a later one hide
   expect caption_text(frame).ends_with("also made `f` : Int -> ?7 and `x` : Int -> ?7.")
 }
 
-test "long types don't push a changed name out of the caption" {
+test "long types don't push a settled name out of the caption" {
   long = "(1, ".repeat(50) + "1" + ")".repeat(50)
   said = also_made("fun a b c z -> let all = (z + 1, [{long}, a, b, c]) in 1")
   expect said.ends_with(" and `z` : Int.")

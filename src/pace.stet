@@ -17,13 +17,13 @@ pub fn Pace.stops_at(self, lesson: Lesson, folds: Folds) -> Bool {
   claim if lesson.stage() != :solving { result == folds.shows(lesson) }
 
   // Short steps lose no announcement of what a folded definition settled outside itself.
-  claim if folds.shows(lesson) and folds.has_changes(lesson) { result }
+  claim if folds.shows(lesson) and folds.settles_names(lesson) { result }
 
-  if not folds.is_stop(lesson) { return false }
+  if not folds.is_step_shown(lesson) { return false }
   if self == :full or not is_routine(lesson) { return true }
 
   // No other stop tells what a folded definition did to the names around it.
-  not folds.changed_names(lesson).is_empty()
+  not folds.settled_names(lesson).is_empty()
 }
 
 fn is_routine(lesson: Lesson) -> Bool {
@@ -52,7 +52,7 @@ fn is_obvious(rule: Rule) -> Bool {
 
 pub spec fn Pace.keeps(self, lesson: Lesson, folds: Folds) -> Bool {
   folds.shows(lesson)
-    and (self == :full or not is_listed_as_routine(lesson) or folds.has_changes(lesson))
+    and (self == :full or not is_listed_as_routine(lesson) or folds.settles_names(lesson))
 }
 
 // The four kinds of routine step, as README.md lists them.

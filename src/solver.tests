@@ -16,13 +16,13 @@ fn verdict(source: Str) -> Text {
 
   var text = "", letters = Map<Text, Char>()
   whole = notation.solved(solver.graph, program.whole(), cut_at: Size.largest())
-  for index, piece in whole.split('?').list() {
-    number = piece[..piece.skip(0, tokens.digits)]
+  for index, chunk in whole.split('?').list() {
+    number = chunk[..chunk.skip(0, tokens.digits)]
     if index > 0 {
       text.push_char(letters.get_or_insert(number, Char(u8('a' + letters.size))))
     }
 
-    text.add(piece[number.size..])
+    text.add(chunk[number.size..])
   }
 
   text
