@@ -1,12 +1,12 @@
 // The two chains of reasoning behind a clash, side by side.
 import extra/term_ui as ui
 import extra/tui { Run, Style }
-import ./app { Viewer }
 import ./chains { Chain }
 import ./clash_narration
 import ./narration { Caption }
 import ./panes { muted }
 import ./solver { Side }
+import ./viewer { Viewer }
 
 pub const keys = [
   ("↓↑", "ask why"),

@@ -1,7 +1,7 @@
 // Checks folding and short steps against a slow model, which goes by where things are in the
 // source, keeps every step of the unfolded lesson, and goes by how types and captions read.
 import random
-import ./app { App, Viewer }
+import ./app { App }
 import ./exercises
 import ./lesson { Stage }
 import ./narration
@@ -9,6 +9,7 @@ import ./notation
 import ./samples
 import ./source { Span }
 import ./syntax { Program }
+import ./viewer { Viewer }
 
 type Let { name: PartId, span: Span, is_folded: Bool = false }
 

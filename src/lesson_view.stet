@@ -2,7 +2,6 @@
 // one. Each Mode has a view of its own, which fills the middle and has the other keys.
 import extra/term_ui as ui
 import extra/tui { Run, Style }
-import ./app { Pick, Viewer }
 import ./caption_box
 import ./chains_view
 import ./key_help
@@ -12,6 +11,7 @@ import ./narration { Caption, Light }
 import ./outline_view
 import ./panes { muted, strong }
 import ./program_box
+import ./viewer { Pick, Viewer }
 
 // The header, the key help, and the borders of the lists and of the caption.
 const framing_rows = 6

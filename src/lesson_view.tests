@@ -1,12 +1,12 @@
 // The keys that move through a lesson, and how a step looks when it's reached again.
 import random
-import ./app { Focus }
 import ./exercises
 import ./samples
 import ./screens {
   Extent, Screen, backspace, down, end, frames_after, left, page_down, page_up, right, run,
   step_after, wander,
 }
+import ./viewer { Focus }
 
 test "a clicker's keys, Space and Backspace step too" {
   var screen = Screen.at_step("not true", 0)

@@ -1,7 +1,6 @@
 // The equations and the parts, side by side, as they're shown at any step but a clash.
 import extra/term_ui as ui
 import extra/tui { Run, Style }
-import ./app { Viewer }
 import ./folds { DemandRow }
 import ./lesson { Lesson }
 import ./narration { Caption }
@@ -9,6 +8,7 @@ import ./notation
 import ./panes { muted }
 import ./solver { Equation }
 import ./syntax { PartId }
+import ./viewer { Viewer }
 
 pub const keys = [
   ("←→", "step"),

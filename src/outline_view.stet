@@ -1,12 +1,12 @@
 // The list of a program's definitions, which takes the place of a lesson's two lists or chains.
 import extra/term_ui as ui
 import extra/tui { Run, Style }
-import ./app { Viewer }
 import ./lesson { Lesson }
 import ./narration
 import ./outline { Entry }
 import ./panes { muted }
 import ./syntax { Program }
+import ./viewer { Viewer }
 
 pub const keys = [
   ("←→", "step"),

@@ -1,6 +1,5 @@
 // The outline, and what folding does on the screen. folds.tests checks folding against a model.
 import random
-import ./app { Focus, Pick }
 import ./examples { Example }
 import ./pace { Pace }
 import ./samples
@@ -8,6 +7,7 @@ import ./screens {
   Extent, Screen, caption_text, down, end, enter, escape, frames_after, home, left, listed_rows,
   lit_source, marks, numbers, right, run, step_after, stops, tab, up, wander,
 }
+import ./viewer { Focus, Pick }
 
 const nested = """
   let f x =

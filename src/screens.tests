@@ -2,10 +2,11 @@
 import random
 import extra/term_ui as ui
 import extra/tui
-import ./app { App, Viewer }
+import ./app { App }
 import ./lesson { Lesson }
 import ./samples
 import ./view
+import ./viewer { Viewer }
 
 pub const up = "\x1b[A"
 pub const down = "\x1b[B"

@@ -3,9 +3,7 @@ import tasks
 
 test "a bug in a move isn't taken for a refusal" {
   sim.allow_panics(2)
-  var app = App.new("1")
-  app.start_lesson()
-  viewer = app.viewer else panic("there's no lesson")
+  viewer = Viewer.new(Lesson.new("1"))
 
   // No equation has been reached yet, so this breaks a rule of `go_to_demand`.
   expect tasks.isolated(() => {
