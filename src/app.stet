@@ -32,7 +32,9 @@ pub fn App.load(edit self, program: Str) {
     or Example.all.any(example => example.program == replaced)
     or @kept.has(replaced)
 
-  if not is_example(@editor.text()) { @kept = @programs() }
+  current = @editor.text()
+  if not current.is_blank() and not is_example(current) { @kept = ending_with(@kept, current) }
+
   @editor.end_undo_step()
   _ = @editor.replace(0, @editor.text().size, program)
   @editor.end_undo_step()
@@ -41,14 +43,21 @@ pub fn App.load(edit self, program: Str) {
 
 fn is_example(program: Str) -> Bool { Example.all.any(example => example.program == program) }
 
-// The kept programs, and then the editor's unless it's blank. A text is only in its last place.
+// What's printed on quitting: the kept programs, and then the editor's unless it's blank.
 pub fn App.programs(self) -> List<Text> {
   claim every each in @kept { result.has(each) }
   claim @editor.text().is_blank() or result.last() == @editor.text()
 
   current = @editor.text()
-  if current.is_blank() { return @kept }
-  @kept.filter(each => each != current) + [current]
+  if current.is_blank() { @kept } else { ending_with(@kept, current) }
+}
+
+// Adds a program at the end of a list, or moves it there if it's in the list already.
+fn ending_with(programs: [Text], last: Str) -> List<Text> {
+  claim every each in programs { result.has(each) }
+  claim result.last() == last
+
+  programs.filter(each => each != last) + [last]
 }
 
 // Stays in the editor if the program is blank or has a mistake, and moves the cursor to a mistake.

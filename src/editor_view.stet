@@ -85,6 +85,8 @@ fn example_menu(edit app: App, chosen: Size) {
     app.chosen_example = selected
     if ui.is_pressed(:enter) { app.load(Example.all[selected].program) }
     if ui.is_pressed(:escape) { app.chosen_example = none }
+
+    // A dialog takes every key, so the Ctrl-Q in `view.show` doesn't work here.
     if ui.is_pressed(:char('q'), mods: :ctrl) { ui.quit() }
     key_help.show([("↑↓", "choose"), ("Enter", "load"), ("Esc", "cancel")])
   })

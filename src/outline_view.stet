@@ -24,6 +24,8 @@ const title = "Definitions"
 pub fn handle_keys(edit viewer: Viewer) {
   if ui.is_pressed(:up) { viewer.browse_outline(-1) }
   if ui.is_pressed(:down) { viewer.browse_outline(1) }
+
+  // Taking Esc here keeps it from `view.show`, which would leave the lesson.
   if ui.is_pressed(:escape) { viewer.toggle_outline() }
 
   picked = viewer.picked() else return
