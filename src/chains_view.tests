@@ -1,4 +1,4 @@
-import ./screens { Screen, down, end, enter, lit_source, run, tab, up }
+import ./screens { Screen, caption_rows, down, end, enter, lit_source, run, tab, up }
 
 const clashing = "let inc x = x + 1 in\ninc true"
 
@@ -33,4 +33,14 @@ test "Enter goes back to when a link's equation was solved" {
   frame = screen.press("{run}{end}{down.repeat(4)}{enter}")
   expect lit_source(frame) == "+" and frame.text().contains("So ?2 becomes Int everywhere.")
   expect lit_source(screen.press(end)) == "+|true"
+}
+
+// No move is refused in a test, so test/run.stet checks the limit that this clash is just under.
+test "a clash behind 17 uses of `id` names both culprits" {
+  set_time_limit(120s)
+  var screen = Screen.new("let id x = x in not ({"id ".repeat(17)}1)")
+  frame = screen.press("{run}{end}")
+  expect frame.text().contains("Step 174: a clash in equation 40")
+  expect caption_rows(frame)[1..]
+    == ["Bool is demanded by `not` on line 1.", "Int is demanded by `1` on line 1."]
 }
