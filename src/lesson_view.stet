@@ -23,7 +23,7 @@ pub fn show(edit viewer: Viewer) {
     header(viewer)
     source = viewer.lesson.program.source
     source_rows = program_box.show(source, lights_of(viewer, caption), columns, max(1, rows / 4))
-    keys = show_middle(viewer, columns)
+    keys = show_middle(viewer, columns, rows)
     max_rows = if caption.may_grow { max(0, rows - source_rows - framing_rows) } else { rows / 3 }
     caption_box.show(title, caption, columns, max_rows, border_style)
     key_help.show(keys)
@@ -31,10 +31,10 @@ pub fn show(edit viewer: Viewer) {
 }
 
 // Returns the key help that goes with what it drew.
-fn show_middle(viewer: Viewer, columns: Size) -> [(Str, Str)] {
+fn show_middle(viewer: Viewer, columns: Size, rows: Size) -> [(Str, Str)] {
   match viewer.mode() {
     :lists => {
-      lists_view.show(viewer)
+      lists_view.show(viewer, rows)
       lists_view.keys
     }
     :chains(both) => {

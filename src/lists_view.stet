@@ -36,9 +36,9 @@ pub fn caption(viewer: Viewer) -> Caption {
   )
 }
 
-pub fn show(viewer: Viewer) {
+pub fn show(viewer: Viewer, window_rows: Size) {
   ui.row(height: :fill, () => {
-    equations(viewer)
+    equations(viewer, window_rows)
     parts(viewer)
   })
 }
@@ -52,8 +52,8 @@ table Status | mark: Str | color: tui.Color {
 // A row in the list of equations. A smaller equation is one that the current demand was split into.
 type Row = demands(DemandRow, Status) | smaller(Equation, Status)
 
-fn equations(viewer: Viewer) {
-  rows = equation_rows(viewer)
+fn equations(viewer: Viewer, window_rows: Size) {
+  rows = equation_rows(viewer, window_rows)
   current = rows.find_where(row => row is :demands(_, :current) | :smaller(_, :current))
   in_view = current else max(0, rows.size - 1)
   panes.rows("Equations", rows.size, in_view, width: :percent(43), (index, _) => {
@@ -61,21 +61,23 @@ fn equations(viewer: Viewer) {
   })
 }
 
-// The demands, with the current one's smaller equations just below it.
-fn equation_rows(viewer: Viewer) -> List<Row> {
+// The demands, with the current one's smaller equations just below it. A program can have
+// thousands, so this leaves out those that are too far from the current one, or from the end, to be
+// in view.
+fn equation_rows(viewer: Viewer, window_rows: Size) -> List<Row> {
   lesson = viewer.lesson
-  current = lesson.current_demand()
-  var rows = List<Row>()
-  for demands in viewer.folds.demand_rows(lesson) {
-    if current is some(id) and demands.first <= id <= demands.last {
-      rows.append(rows_for_current(lesson, demands))
-    } else {
-      is_done = demands.last < lesson.solver.demands_begun
-      rows.push(:demands(demands, if is_done { :done } else { :waiting }))
-    }
-  }
+  listed = viewer.folds.demand_rows(lesson)
+  id = lesson.current_demand() else return rows_for_others(lesson, listed.last_items(window_rows))
+  at = listed.partition_point(demands => demands.last < id)
+  rows_for_others(lesson, listed[..at].last_items(window_rows))
+    + rows_for_current(lesson, listed[at])
+    + rows_for_others(lesson, listed[at + 1..].first_items(window_rows))
+}
 
-  rows
+fn rows_for_others(lesson: Lesson, others: [DemandRow]) -> List<Row> {
+  others.map(demands => {
+    Row.demands(demands, if demands.last < lesson.solver.demands_begun { :done } else { :waiting })
+  })
 }
 
 // The current demand has the mark until the first of its smaller equations is worked.

@@ -1,4 +1,4 @@
-import ./screens { Screen, end, equations_in, left, lit_source, right, run, up }
+import ./screens { Screen, end, equations_in, left, lit_source, numbers, right, run, up }
 
 test "a step lights its source, marks its equation and shows which types it changed" {
   var screen = Screen.new("let id x = x in\n(id 1, id true)")
@@ -31,4 +31,13 @@ test "an equation's smaller ones are listed below it, and take its mark in turn"
     == ["   3  ?1 = ?2 -> ?3", "▶     └ Bool = ?2", "      └ Bool = ?3"]
   expect equations_in(screen.press(right))[2..]
     == ["   3  ?1 = ?2 -> ?3", "✓     └ Bool = ?2", "▶     └ Bool = ?3"]
+}
+
+test "a long list of equations fills its box around the current one, or else shows its end" {
+  var screen = Screen.new("[{"1, ".repeat(49)}1]")
+  (pressed, first, last) =
+    each(("3", 1, 9), ("3{right.repeat(49)}", 46, 54), ("{end}{left}", 92, 100), (end, 92, 100))
+  shown = equations_in(screen.press("{run}{pressed}"))
+  expect shown.map(row => row.replace("✓", "").replace("▶", "").trim().cut(' ').0.to_int())
+    == numbers([(first, last)]).map(number => some(Int(number)))
 }
