@@ -15,7 +15,7 @@ It opens in an editor. Type these two lines, and press Ctrl-R to start the lesso
     let inc x = x + 1 in
     inc true
 
-Press → to take a step, and ← to go back. A box at the bottom, the *caption*, says what each step did. The first says "`inc` has some type. Call it ?1." A lesson has three stages:
+Press → to take a step, and ← to go back. Below the program are two lists, of the equations and of the parts with their types. The box under those, the *caption*, says what each step did. At the first step it says "`inc` has some type. Call it ?1." A lesson has three stages:
 1. Each part of the program gets an *unknown* type, such as `?1`.
 2. The source *demands* equations between those types. For example, `+` demands that `x` is an Int.
 3. The equations are solved, one at a time.
