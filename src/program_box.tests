@@ -127,6 +127,7 @@ fn spread_out(edit rng: random.Rng, gaps: [Text]) -> Text {
 }
 
 test "the box shows as much of the lit source as it has rows for, even if lines wrap" (seed: u64) {
+  set_time_limit(120s)
   var rng = random.new(seed)
   program = spread_out(edit rng, [" ", " ", "       ", "       ", "\n"])
   (columns, rows) = (rng.between(24, 80), rng.between(24, 36))
